@@ -55,6 +55,10 @@ pub data Mask {
 // From the lowest bit up: 8 flags, 16 bits of foreground and 16 of background.
 pub type StyleBits = u64 where it < 1 << 40
 
+pub fn foreground_bits(bits: StyleBits) -> u16 { u16.wrap(bits >> 8) }
+
+pub fn background_bits(bits: StyleBits) -> u16 { u16.wrap(bits >> 24) }
+
 const rgb_tag: u16 = 0x8000
 const indexed_tag: u16 = 0x100
 
@@ -75,8 +79,8 @@ pub fn Style.bits(self) -> StyleBits {
 
 pub fn Style.from_bits(bits: StyleBits) -> Style {
   Style {
-    foreground: Color.from_bits(u16.wrap(bits >> 8)),
-    background: Color.from_bits(u16.wrap(bits >> 24)),
+    foreground: Color.from_bits(foreground_bits(bits)),
+    background: Color.from_bits(background_bits(bits)),
     bold: (bits & 0x01) != 0,
     dim: (bits & 0x02) != 0,
     italic: (bits & 0x04) != 0,

@@ -1,0 +1,97 @@
+// One cell of the screen, as one word:
+//
+//     bits   63-48        47-32        31-24    23-22   21    20-0
+//            background   foreground   styles   kind    tag   code
+//
+// The code is a Unicode code point, or if the tag is set, an index into the row's clusters.
+
+import ./style { Mask, Style, StyleBits, background_bits, foreground_bits }
+
+const code_field: u64 = (1 << 21) - 1
+const cluster_tag: u64 = 1 << 21
+const kind_field: u64 = 3 << 22
+const style_shift = 24
+
+pub type Code = Int where 0 <= it < 1 << 21
+
+// A double-width character is a `wide` cell and then a `tail`, which has no text of its own. A
+// `gap` is the blank left at the end of a row by one that didn't fit. It isn't part of the text.
+pub table Kind | bits: u64 {
+  narrow       | 0
+  wide         | 1 << 22
+  tail         | 2 << 22
+  gap          | 3 << 22
+}
+
+pub type Cell { word: u64 }
+
+pub fn Cell.of_char(char: Char, kind: Kind, style: StyleBits) -> Cell {
+  claim not result.is_cluster() and result.code() == Int(char)
+  claim result.kind() == kind and result.style_bits() == style
+
+  Cell { word: (style << style_shift) | kind.bits | u64(Int(char)) }
+}
+
+pub fn Cell.of_cluster(index: Code, kind: Kind, style: StyleBits) -> Cell {
+  claim result.is_cluster() and result.code() == index
+  claim result.kind() == kind and result.style_bits() == style
+
+  Cell { word: (style << style_shift) | kind.bits | cluster_tag | u64(index) }
+}
+
+pub fn Cell.blank(style: StyleBits) -> Cell { Cell.of_char(' ', :narrow, style) }
+
+// Returns the cell that follows this one if it's wide.
+pub fn Cell.tail(self) -> Cell { Cell.of_char(' ', :tail, @style_bits()) }
+
+pub fn Cell.code(self) -> Code { Int(@word & code_field) }
+
+pub fn Cell.kind(self) -> Kind {
+  match (@word & kind_field) >> 22 {
+    0 => :narrow
+    1 => :wide
+    2 => :tail
+    else => :gap
+  }
+}
+
+pub fn Cell.is_cluster(self) -> Bool { (@word & cluster_tag) != 0 }
+
+pub fn Cell.style_bits(self) -> StyleBits { @word >> style_shift }
+
+pub fn Cell.style(self) -> Style { Style.from_bits(@style_bits()) }
+
+// Takes the bits that `mask` has from `style`, and keeps the rest.
+pub fn Cell.restyled(self, style: StyleBits, mask: StyleBits) -> Cell {
+  claim result.has_text_of(self)
+  claim result.style_bits() == (@style_bits() & ~mask) | (style & mask)
+
+  Cell { word: (@word & ~(mask << style_shift)) | ((style & mask) << style_shift) }
+}
+
+pub spec fn Cell.has_text_of(self, other: Cell) -> Bool {
+  @code() == other.code() and @is_cluster() == other.is_cluster() and @kind() == other.kind()
+}
+
+pub proof fn a_mask_changes_just_its_parts(cell: Cell, style: Style, mask: Mask) {
+  spec was = cell.style()
+  spec now = cell.restyled(style.bits(), mask.bits()).style()
+
+  claim now.foreground == if mask.foreground { style.foreground } else { was.foreground }
+  claim now.background == if mask.background { style.background } else { was.background }
+  claim now.bold == if mask.bold { style.bold } else { was.bold }
+  claim now.dim == if mask.dim { style.dim } else { was.dim }
+  claim now.italic == if mask.italic { style.italic } else { was.italic }
+  claim now.underline == if mask.underline { style.underline } else { was.underline }
+  claim now.blink == if mask.blink { style.blink } else { was.blink }
+  claim now.inverse == if mask.inverse { style.inverse } else { was.inverse }
+  claim now.hidden == if mask.hidden { style.hidden } else { was.hidden }
+  claim now.strike == if mask.strike { style.strike } else { was.strike }
+
+  spec before = cell.style_bits()
+  spec after = cell.restyled(style.bits(), mask.bits()).style_bits()
+  prove foreground_bits(after)
+    == foreground_bits(if mask.foreground { style.bits() } else { before })
+  prove background_bits(after)
+    == background_bits(if mask.background { style.bits() } else { before })
+}
