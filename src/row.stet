@@ -1,0 +1,142 @@
+// One row of cells. Only this module can change a row, so its claim covers every screen.
+//
+// Each row has its own table of clusters. So a row can move without renumbering anything, and
+// clearing it frees its clusters, but a tagged word only has a meaning beside its own row.
+
+import ./cell { Cell, Kind }
+import ./clusters { Clusters }
+import ./style { StyleBits }
+
+// A double-width character needs two columns.
+pub const min_width = 2
+
+// A row's table holds up to two clusters for each column, and a cell has 21 bits for an index.
+pub const max_width = 1 << 20
+
+pub type Width = Int where min_width <= it <= max_width
+
+// `wraps` says that the row's line goes on in the next row.
+pub type Row { pub readonly cells: List<Cell>, pub readonly wraps: Bool, clusters: Clusters }
+  claim min_width <= @cells.size <= max_width
+  claim has_no_halves(@cells)
+
+// Each wide cell is followed by a tail in the same style, and a tail is found nowhere else.
+pub spec fn has_no_halves(cells: [Cell]) -> Bool {
+  every i in 0..cells.size {
+    (if cells[i].kind() == :wide { i + 1 < cells.size and are_halves(cells[i], cells[i + 1]) })
+      and (if cells[i].kind() == :tail { i > 0 and are_halves(cells[i - 1], cells[i]) })
+  }
+}
+
+spec fn are_halves(left: Cell, right: Cell) -> Bool {
+  left.kind() == :wide and right.kind() == :tail and left.style_bits() == right.style_bits()
+}
+
+pub fn Row.new(width: Width) -> Row {
+  claim result.cells.size == width
+
+  Row { cells: List.filled(width, Cell.blank(0)), wraps: false, clusters: Clusters.new() }
+}
+
+// Whether a character starts at this column, or the row ends there.
+pub fn Row.is_boundary(self, column: Size) -> Bool {
+  column == @cells.size or column < @cells.size and @cells[column].kind() != :tail
+}
+
+// Appends the text of the columns from `start` up to `end`.
+pub fn Row.add_text(self, start: Size, end: Size, edit out: Text) {
+  for cell in @cells[start..end] {
+    if cell.is_cluster() {
+      out.add(@clusters.at(cell.code()))
+    } else if cell.kind() != :tail {
+      out.push_char(Char.of(u32(cell.code())) else panic("an untagged cell is made from a Char"))
+    }
+  }
+}
+
+// The text has to be printable ASCII.
+pub fn Row.put_ascii(edit self, column: Size, text: [u8], style: StyleBits) {
+  require column + text.size <= @cells.size
+  claim @cells.size == old @cells.size
+
+  @cut_around(column, column + text.size)
+  widen(text, style, edit @cells[column..column + text.size])
+}
+
+simd fn widen(text: [u8], style: StyleBits, edit cells: [Cell]) {
+  require cells.size == text.size
+  claim every cell in cells { cell.kind() == :narrow }
+
+  for i in 0..text.size { cells[i] = Cell.of_char(Char(text[i]), :narrow, style) }
+}
+
+pub fn Row.put_char(edit self, column: Size, char: Char, is_wide: Bool, style: StyleBits) {
+  claim @cells.size == old @cells.size
+
+  @put(column, Cell.of_char(char, first_kind(is_wide), style))
+}
+
+pub fn Row.put_cluster(edit self, column: Size, cluster: Str, is_wide: Bool, style: StyleBits) {
+  claim @cells.size == old @cells.size
+
+  @make_room_for_clusters(1)
+  index = @clusters.add(cluster)
+  @put(column, Cell.of_cluster(index, first_kind(is_wide), style))
+}
+
+fn first_kind(is_wide: Bool) -> Kind {
+  if is_wide { :wide } else { :narrow }
+}
+
+fn Row.put(edit self, column: Size, cell: Cell) {
+  require cell.kind() != :tail, column + Int(cell.kind() == :wide) < @cells.size
+  claim @cells.size == old @cells.size
+
+  is_wide = cell.kind() == :wide
+  @cut_around(column, column + 1 + Int(is_wide))
+  @cells[column] = cell
+  if is_wide { @cells[column + 1] = cell.tail() }
+}
+
+// Prepares some columns to be overwritten, by blanking a wide character that's only half in them.
+fn Row.cut_around(edit self, start: Size, end: Size) {
+  require start <= end <= @cells.size
+  claim @cells.size == old @cells.size and @is_boundary(start) and @is_boundary(end)
+
+  @cut_at(start)
+  @cut_at(end)
+}
+
+fn Row.cut_at(edit self, column: Size) {
+  require column <= @cells.size
+
+  if @is_boundary(column) { return }
+  blank = Cell.blank(@cells[column].style_bits())
+  @cells[column - 1] = blank
+  @cells[column] = blank
+}
+
+// Overwriting a cell leaves its cluster in the table, so that writes don't have to look at what
+// they replace. Those are dropped here, once the table would have two entries for each column.
+fn Row.make_room_for_clusters(edit self, count: Size) {
+  claim @cells.size == old @cells.size
+
+  if @clusters.count() + count <= 2 * @cells.size { return }
+  var in_use = Clusters.new()
+  move_clusters(edit @cells, @clusters, edit in_use)
+  @clusters = in_use
+}
+
+// Points the tagged cells, which refer to `source`, at copies of their clusters in `target`.
+fn move_clusters(edit cells: [Cell], source: Clusters, edit target: Clusters) {
+  claim every i in 0..cells.size {
+    cells[i].kind() == (old cells)[i].kind()
+      and cells[i].style_bits() == (old cells)[i].style_bits()
+  }
+
+  for edit cell in cells {
+    if cell.is_cluster() {
+      cell = Cell.of_cluster(target.add(source.at(cell.code())), cell.kind(), cell.style_bits())
+    }
+  }
+}
