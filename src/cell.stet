@@ -5,7 +5,7 @@
 //
 // The code is a Unicode code point, or if the tag is set, an index into the row's clusters.
 
-import ./style { Mask, Style, StyleBits, background_bits, foreground_bits }
+import ./style { Mask, Style, StyleBits, background_bits, foreground_bits, pack, pack_mask, unpack }
 
 const code_field: u64 = (1 << 21) - 1
 const cluster_tag: u64 = 1 << 21
@@ -59,7 +59,7 @@ pub fn Cell.is_cluster(self) -> Bool { (@word & cluster_tag) != 0 }
 
 pub fn Cell.style_bits(self) -> StyleBits { @word >> style_shift }
 
-pub fn Cell.style(self) -> Style { Style.from_bits(@style_bits()) }
+pub fn Cell.style(self) -> Style { unpack(@style_bits()) }
 
 // Takes the bits that `mask` has from `style`, and keeps the rest.
 pub fn Cell.restyled(self, style: StyleBits, mask: StyleBits) -> Cell {
@@ -75,7 +75,7 @@ pub spec fn Cell.has_text_of(self, other: Cell) -> Bool {
 
 pub proof fn a_mask_changes_just_its_parts(cell: Cell, style: Style, mask: Mask) {
   spec was = cell.style()
-  spec now = cell.restyled(style.bits(), mask.bits()).style()
+  spec now = cell.restyled(pack(style), pack_mask(mask)).style()
 
   claim now.foreground == if mask.foreground { style.foreground } else { was.foreground }
   claim now.background == if mask.background { style.background } else { was.background }
@@ -89,9 +89,9 @@ pub proof fn a_mask_changes_just_its_parts(cell: Cell, style: Style, mask: Mask)
   claim now.strike == if mask.strike { style.strike } else { was.strike }
 
   spec before = cell.style_bits()
-  spec after = cell.restyled(style.bits(), mask.bits()).style_bits()
+  spec after = cell.restyled(pack(style), pack_mask(mask)).style_bits()
   prove foreground_bits(after)
-    == foreground_bits(if mask.foreground { style.bits() } else { before })
+    == foreground_bits(if mask.foreground { pack(style) } else { before })
   prove background_bits(after)
-    == background_bits(if mask.background { style.bits() } else { before })
+    == background_bits(if mask.background { pack(style) } else { before })
 }

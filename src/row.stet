@@ -5,6 +5,7 @@
 
 import ./cell { Cell, Kind }
 import ./clusters { Clusters }
+import ./pieces { Glyph }
 import ./style { StyleBits }
 
 // A double-width character needs two columns.
@@ -43,6 +44,13 @@ pub fn Row.is_boundary(self, column: Size) -> Bool {
   column == @cells.size or column < @cells.size and @cells[column].kind() != :tail
 }
 
+// Widens a range of columns to take in any wide character that's only half in it.
+pub fn Row.whole_characters(self, start: Size, end: Size) -> (Size, Size) {
+  require start < end <= @cells.size
+
+  (start - Int(not @is_boundary(start)), end + Int(not @is_boundary(end)))
+}
+
 // Appends the text of the columns from `start` up to `end`.
 pub fn Row.add_text(self, start: Size, end: Size, edit out: Text) {
   for cell in @cells[start..end] {
@@ -70,13 +78,24 @@ simd fn widen(text: [u8], style: StyleBits, edit cells: [Cell]) {
   for i in 0..text.size { cells[i] = Cell.of_char(Char(text[i]), :narrow, style) }
 }
 
-pub fn Row.put_char(edit self, column: Size, char: Char, is_wide: Bool, style: StyleBits) {
+pub fn Row.put_glyph(edit self, column: Size, glyph: Glyph, style: StyleBits) {
+  claim @cells.size == old @cells.size
+
+  match glyph {
+    :char(char, is_wide) => @put_char(column, char, is_wide, style)
+    :cluster(cluster, is_wide) => @put_cluster(column, cluster, is_wide, style)
+    // Unicode's way to show an accent by itself is to put it on a no-break space.
+    :lone_marks(marks) => @put_cluster(column, "\u{a0}{marks}", false, style)
+  }
+}
+
+fn Row.put_char(edit self, column: Size, char: Char, is_wide: Bool, style: StyleBits) {
   claim @cells.size == old @cells.size
 
   @put(column, Cell.of_char(char, first_kind(is_wide), style))
 }
 
-pub fn Row.put_cluster(edit self, column: Size, cluster: Str, is_wide: Bool, style: StyleBits) {
+fn Row.put_cluster(edit self, column: Size, cluster: Str, is_wide: Bool, style: StyleBits) {
   claim @cells.size == old @cells.size
 
   @make_room_for_clusters(1)
@@ -96,6 +115,34 @@ fn Row.put(edit self, column: Size, cell: Cell) {
   @cut_around(column, column + 1 + Int(is_wide))
   @cells[column] = cell
   if is_wide { @cells[column + 1] = cell.tail() }
+}
+
+pub fn Row.clear(edit self, style: StyleBits) {
+  claim @cells.size == old @cells.size
+
+  @cells.fill(Cell.blank(style))
+  @wraps = false
+  @clusters.clear()
+}
+
+// Records that the line leaves this row at `column`, which is its end or its last cell.
+pub fn Row.wrap_at(edit self, column: Size) {
+  require @cells.size - 1 <= column <= @cells.size
+  claim @cells.size == old @cells.size
+
+  if column < @cells.size {
+    @put(column, Cell.of_char(' ', :gap, @cells[column].style_bits()))
+  }
+
+  @wraps = true
+}
+
+pub fn Row.end_line(edit self) {
+  claim @cells.size == old @cells.size
+
+  edit last = @cells[@cells.size - 1]
+  if last.kind() == :gap { last = Cell.blank(last.style_bits()) }
+  @wraps = false
 }
 
 // Prepares some columns to be overwritten, by blanking a wide character that's only half in them.

@@ -62,22 +62,22 @@ pub fn background_bits(bits: StyleBits) -> u16 { u16.wrap(bits >> 24) }
 const rgb_tag: u16 = 0x8000
 const indexed_tag: u16 = 0x100
 
-pub fn Style.bits(self) -> StyleBits {
-  claim Style.from_bits(result) == self
+pub fn pack(style: Style) -> StyleBits {
+  claim unpack(result) == style
 
-  flag(@bold, 0x01)
-    | flag(@dim, 0x02)
-    | flag(@italic, 0x04)
-    | flag(@underline, 0x08)
-    | flag(@blink, 0x10)
-    | flag(@inverse, 0x20)
-    | flag(@hidden, 0x40)
-    | flag(@strike, 0x80)
-    | (u64(@foreground.bits()) << 8)
-    | (u64(@background.bits()) << 24)
+  flag(style.bold, 0x01)
+    | flag(style.dim, 0x02)
+    | flag(style.italic, 0x04)
+    | flag(style.underline, 0x08)
+    | flag(style.blink, 0x10)
+    | flag(style.inverse, 0x20)
+    | flag(style.hidden, 0x40)
+    | flag(style.strike, 0x80)
+    | (u64(style.foreground.bits()) << 8)
+    | (u64(style.background.bits()) << 24)
 }
 
-pub fn Style.from_bits(bits: StyleBits) -> Style {
+pub fn unpack(bits: StyleBits) -> Style {
   Style {
     foreground: Color.from_bits(foreground_bits(bits)),
     background: Color.from_bits(background_bits(bits)),
@@ -93,7 +93,7 @@ pub fn Style.from_bits(bits: StyleBits) -> Style {
 }
 
 pub fn Mask.all() -> Mask {
-  claim result.bits() == (1 << 40) - 1
+  claim pack_mask(result) == (1 << 40) - 1
 
   Mask {
     foreground: true,
@@ -109,17 +109,17 @@ pub fn Mask.all() -> Mask {
   }
 }
 
-pub fn Mask.bits(self) -> StyleBits {
-  flag(@bold, 0x01)
-    | flag(@dim, 0x02)
-    | flag(@italic, 0x04)
-    | flag(@underline, 0x08)
-    | flag(@blink, 0x10)
-    | flag(@inverse, 0x20)
-    | flag(@hidden, 0x40)
-    | flag(@strike, 0x80)
-    | flag(@foreground, 0xffff << 8)
-    | flag(@background, 0xffff << 24)
+pub fn pack_mask(mask: Mask) -> StyleBits {
+  flag(mask.bold, 0x01)
+    | flag(mask.dim, 0x02)
+    | flag(mask.italic, 0x04)
+    | flag(mask.underline, 0x08)
+    | flag(mask.blink, 0x10)
+    | flag(mask.inverse, 0x20)
+    | flag(mask.hidden, 0x40)
+    | flag(mask.strike, 0x80)
+    | flag(mask.foreground, 0xffff << 8)
+    | flag(mask.background, 0xffff << 24)
 }
 
 fn flag(is_set: Bool, bits: StyleBits) -> StyleBits {

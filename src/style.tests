@@ -1,6 +1,6 @@
-expect Style {}.bits() == 0
-expect Style { foreground: :indexed(0) }.bits() != Style {}.bits()
-expect Style { background: :rgb15(31, 0, 1), bold: true }.bits() == 0xfc01_0000_01
+expect pack(Style {}) == 0
+expect pack(Style { foreground: :indexed(0) }) != pack(Style {})
+expect pack(Style { background: :rgb15(31, 0, 1), bold: true }) == 0xfc01_0000_01
 
 expect Color.nearest(255, 0, 128) == :rgb15(31, 0, 16)
 expect Color.nearest(255, 0, 128).rgb24() == (255, 0, 132)

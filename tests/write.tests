@@ -1,0 +1,46 @@
+import cellgrid { BadSize, Character, Position, Screen, Style }
+import ./helpers { picture, written }
+
+test "a size that can't work is refused" {
+  (width, height) = each((1, 5), (0, 0), (-3, 5), (5, 0), (1_048_577, 1), (2, Int.max_value()))
+  expect Screen.new(width, height) fails BadSize { .. }
+}
+
+expect picture(written(4, 3, "abcdef\ng")) == "abcd>ef  |g   |"
+expect picture(written(4, 2, "abcd\r\ne")) == "abcd|e   |"
+expect picture(written(4, 1, "abc\rx")) == "xbc |"
+expect picture(written(10, 2, "a\tb\tc")) == "a       b >c         |"
+expect picture(written(4, 1, "\u{1b}[m")) == "\u{fffd}[m |"
+expect picture(written(2, 1, "\u{301}x")) == "\u{a0}\u{301}x|"
+
+test "a wide character that doesn't fit moves to the next row" {
+  expect picture(written(4, 2, "ab日")) == "ab日|    |"
+  expect picture(written(4, 2, "abc日")) == "abc >日  |"
+  expect picture(written(2, 1, "a日")) == "日|"
+}
+
+test "the cell that a wide character skips is blanked, with any character that it was half of" {
+  var screen = written(4, 2, "日本")
+  screen.move_to(3, 0)
+  screen.write("語")
+  expect picture(screen) == "日  >語  |"
+}
+
+test "the screen scrolls only when there's more text than cells" {
+  var screen = written(2, 2, "abcd")
+  expect picture(screen) == "ab>cd|" and screen.cursor == Position { column: 2, row: 1 }
+  screen.write("e")
+  expect picture(screen) == "cd>e |"
+}
+
+test "either cell of a wide character gives back its text and style" (style: Style) {
+  text = each("日", "👩\u{200d}🚀")
+  var screen = written(4, 1, "a")
+  screen.write(text, style)
+  expect screen.character_at(each(1, 2), 0) == Character { text, style, column: 1, width: 2 }
+}
+
+test "there's no character off the screen" {
+  (column, row) = each((-1, 0), (4, 0), (0, -1), (0, 2))
+  expect Screen.new(4, 2).character_at(column, row) is none
+}
