@@ -7,17 +7,19 @@ pub module
 
 import ./src/pieces { Pieces }
 import ./src/row as rows { Row }
-import ./src/style as styles
+import ./src/style as styles { StyleBits }
 
 pub type Width = rows.Width
-
 pub type Level = styles.Level
-
 pub type Color = styles.Color
 pub type Style = styles.Style
+pub type Mask = styles.Mask
 
 // Columns and rows count from 0, at the top left.
 pub data Position { column: Size, row: Size }
+
+// Any part of a rectangle that's off the screen is ignored.
+pub data Rect { column: Int, row: Int, width: Size, height: Size }
 
 // What a person sees as one character. It starts at `column`, and its width is 1 or 2.
 pub data Character { text: Text, style: Style, column: Size, width: Size }
@@ -165,4 +167,61 @@ fn Screen.next_row(edit self) {
     @ring[@top].clear(0)
     @top = (@top + 1) % @height
   }
+}
+
+// Gives each character in `area` the parts of `style` that `mask` chooses. A double-width character
+// counts if either half is in it.
+pub fn Screen.restyle(edit self, area: Rect, style: Style, mask: Mask) {
+  claim @has_text_of(old self)
+  claim @is_restyle_of(old self, area, styles.pack(style), styles.pack_mask(mask), @height)
+
+  (left, right) = visible_part(area.column, area.width, @width) else return
+  (top, bottom) = visible_part(area.row, area.height, @height) else return
+  (style_bits, mask_bits) = (styles.pack(style), styles.pack_mask(mask))
+  for row in top..bottom {
+    invariant @has_text_of(old self)
+    invariant @is_restyle_of(old self, area, style_bits, mask_bits, row)
+
+    @ring[@slot(row)].restyle(left, right, style_bits, mask_bits)
+  }
+}
+
+// The part of `area` above the row `limit` has been restyled, and nothing else.
+spec fn Screen.is_restyle_of(
+  self,
+  before: Screen,
+  area: Rect,
+  style: StyleBits,
+  mask: StyleBits,
+  limit: Int,
+) -> Bool {
+  @height == before.height and every slot in 0..@height {
+    row = if slot >= @top { slot - @top } else { slot - @top + @height }
+    if area.row <= row < min(area.row + area.height, limit) {
+      @ring[slot].is_restyle_of(
+        before.ring[slot],
+        area.column,
+        area.column + area.width,
+        style,
+        mask,
+      )
+    } else {
+      identical(@ring[slot], before.ring[slot])
+    }
+  }
+}
+
+// Everything but colors and styles is the same.
+spec fn Screen.has_text_of(self, other: Screen) -> Bool {
+  @height == other.height
+    and @top == other.top
+    and @cursor == other.cursor
+    and every slot in 0..@height { @ring[slot].has_text_of(other.ring[slot]) }
+}
+
+// Returns the start and end of the part of a range that's in 0..limit, if there's any.
+fn visible_part(start: Int, size: Size, limit: Size) -> (Size, Size)? {
+  if start >= limit { return none }
+  (first, end) = (max(start, 0), min(start + size, limit))
+  if first < end { (first, end) } else { none }
 }
