@@ -164,6 +164,7 @@ fn Screen.next_row(edit self) {
   if @cursor.row + 1 < @height {
     @cursor.row += 1
   } else {
+    // Unlike `scroll`, this lets the last row's line go on in the new one.
     @ring[@top].clear(0)
     @top = (@top + 1) % @height
   }
@@ -224,4 +225,50 @@ fn visible_part(start: Int, size: Size, limit: Size) -> (Size, Size)? {
   if start >= limit { return none }
   (first, end) = (max(start, 0), min(start + size, limit))
   if first < end { (first, end) } else { none }
+}
+
+// Fills `area` with spaces. A double-width character that's half in it becomes two spaces.
+pub fn Screen.erase(edit self, area: Rect, style: Style = Style {}) {
+  (left, right) = visible_part(area.column, area.width, @width) else return
+  (top, bottom) = visible_part(area.row, area.height, @height) else return
+  bits = styles.pack(style)
+  for row in top..bottom { @ring[@slot(row)].erase(left, right, bits) }
+  if right - left == @width { @end_line_above(top) }
+}
+
+// Erases the whole screen, and moves the cursor to the top left.
+pub fn Screen.clear(edit self, style: Style = Style {}) {
+  @erase(Rect { column: 0, row: 0, width: @width, height: @height }, style)
+  @move_to(0, 0)
+}
+
+// Keeps a later resize from joining `row` to the one above, once they're no longer one line.
+fn Screen.end_line_above(edit self, row: Size) {
+  if row > 0 { @ring[@slot(row - 1)].end_line() }
+}
+
+// Moves the text up by `count` rows, or down if it's negative. Rows that leave are dropped, and
+// those that come in are spaces in `style`. The cursor stays where it is.
+pub fn Screen.scroll(edit self, count: Int, style: Style = Style {}) {
+  @scroll_rows(0, @height, count, style)
+}
+
+// Like `scroll`, for just the rows from `top` up to but not including `bottom`.
+pub fn Screen.scroll_rows(edit self, top: Size, bottom: Size, count: Int, style: Style = Style {}) {
+  require top <= bottom <= @height
+
+  distance = count.clamp(top - bottom, bottom - top).abs()
+  if distance == 0 { return }
+
+  // The rows that leave are erased, and come back in at the other end.
+  leaving = if count > 0 { top } else { bottom - distance }
+  @erase(Rect { column: 0, row: leaving, width: @width, height: distance }, style)
+  @end_line_above(if count > 0 { bottom } else { top })
+  if bottom - top == @height {
+    @top = (@top + if count > 0 { distance } else { @height - distance }) % @height
+  } else if count > 0 {
+    for row in top + distance..bottom { @ring.swap(@slot(row), @slot(row - distance)) }
+  } else {
+    for row in reverse top..leaving { @ring.swap(@slot(row), @slot(row + distance)) }
+  }
 }

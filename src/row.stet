@@ -169,6 +169,16 @@ pub fn Row.clear(edit self, style: StyleBits) {
   @clusters.clear()
 }
 
+pub fn Row.erase(edit self, start: Size, end: Size, style: StyleBits) {
+  require start < end <= @cells.size
+  claim @cells.size == old @cells.size
+
+  if end - start == @cells.size { return @clear(style) }
+  @cut_around(start, end)
+  @cells[start..end].fill(Cell.blank(style))
+  if end == @cells.size { @wraps = false }
+}
+
 // Records that the line leaves this row at `column`, which is its end or its last cell.
 pub fn Row.wrap_at(edit self, column: Size) {
   require @cells.size - 1 <= column <= @cells.size
