@@ -7,6 +7,7 @@ pub module
 
 import ./src/pieces { Pieces }
 import ./src/row as rows { Row }
+import ./src/run as runs
 import ./src/style as styles { StyleBits }
 
 pub type Width = rows.Width
@@ -14,6 +15,7 @@ pub type Level = styles.Level
 pub type Color = styles.Color
 pub type Style = styles.Style
 pub type Mask = styles.Mask
+pub type Run = runs.Run
 
 // Columns and rows count from 0, at the top left.
 pub data Position { column: Size, row: Size }
@@ -271,4 +273,71 @@ pub fn Screen.scroll_rows(edit self, top: Size, bottom: Size, count: Int, style:
   } else {
     for row in reverse top..leaving { @ring.swap(@slot(row), @slot(row + distance)) }
   }
+}
+
+// Visits each run of characters in which `after` differs from `before`, from the top left. The
+// frames needn't have been made from one another. If their sizes differ, every row is a run.
+pub fn each_change<E>(before: Screen, after: Screen, visit: fn(Run) fails E) fails E {
+  var search = Position { column: 0, row: 0 }
+  while next_change(before, after, edit search) is some(run) { visit(run) }
+}
+
+// What it takes to turn one frame into another. It borrows the newer one.
+pub type Patch {
+  pub readonly runs: List<Run>,
+  pub readonly is_resize: Bool,
+  pub readonly width: Width,
+  pub readonly height: Size,
+  pub readonly cursor: Position,
+}
+  claim @cursor.column <= @width and @cursor.row < @height
+
+// Like `each_change`, but collects the runs. Their list is all that it allocates.
+pub fn diff(before: Screen, after: Screen) -> Patch {
+  from after
+
+  var found = List<Run>(), search = Position { column: 0, row: 0 }
+  while next_change(before, after, edit search) is some(run) { found.push(run) }
+  is_resize = not before.has_size(after.width, after.height)
+  Patch { runs: found, is_resize, width: after.width, height: after.height, cursor: after.cursor }
+}
+
+// Turns the older of a patch's two frames into the newer.
+pub fn Screen.apply(edit self, patch: Patch) {
+  require patch.is_resize or @has_size(patch.width, patch.height)
+
+  if patch.is_resize { self = Screen.blank(patch.width, patch.height) }
+  for run in patch.runs { runs.apply(run, edit @ring[@slot(run.row)]) }
+  @cursor = patch.cursor
+}
+
+// Screens are equal if their cells, line ends and cursors are, however they came to be that way.
+Screen is Equal {
+  fn equals(self, other: Screen) -> Bool {
+    var search = Position { column: 0, row: 0 }
+    @cursor == other.cursor and next_change(self, other, edit search) is none
+  }
+}
+
+pub fn Screen.has_size(self, width: Int, height: Int) -> Bool {
+  @width == width and @height == height
+}
+
+// Finds the first run at or after `search`, and moves `search` past it.
+fn next_change(before: Screen, after: Screen, edit search: Position) -> Run? {
+  from after
+  claim never allocates
+
+  while search.row < after.height {
+    Position { column, row } = search
+    line = after.ring[after.slot(row)]
+    search = Position { column: 0, row: row + 1 }
+    if not before.has_size(after.width, after.height) { return runs.whole_row(line, row) }
+    if runs.next_change(before.ring[before.slot(row)], line, row, column) is some(run) {
+      search = Position { column: run.end, row }
+      return run
+    }
+  }
+
+  none
 }

@@ -61,6 +61,14 @@ pub fn Cell.style_bits(self) -> StyleBits { @word >> style_shift }
 
 pub fn Cell.style(self) -> Style { unpack(@style_bits()) }
 
+// Returns 0 if the words alone show that two cells are the same. Equal words don't show that if
+// they're tagged, since they index different tables.
+pub fn Cell.doubt(self, other: Cell) -> u64 {
+  claim (result == 0) == (self == other and not @is_cluster())
+
+  (@word ^ other.word) | (@word & cluster_tag)
+}
+
 // Takes the bits that `mask` has from `style`, and keeps the rest.
 pub fn Cell.restyled(self, style: StyleBits, mask: StyleBits) -> Cell {
   claim result.has_text_of(self)

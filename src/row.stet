@@ -199,6 +199,86 @@ pub fn Row.end_line(edit self) {
   @wraps = false
 }
 
+// Copies the whole characters of `source` from `start` up to `end`, so that they begin at `column`.
+pub fn Row.copy_from(edit self, column: Size, source: Row, start: Size, end: Size) {
+  require start <= end, source.is_boundary(start), source.is_boundary(end)
+  require column + end - start <= @cells.size
+  claim @cells.size == old @cells.size
+
+  count = end - start
+  @make_room_for_clusters(count)
+  @cut_around(column, column + count)
+  @cells[column..column + count].copy_from(source.cells[start..end])
+  if source.clusters.count() > 0 {
+    move_clusters(edit @cells[column..column + count], source.clusters, edit @clusters)
+  }
+}
+
+// Copies a range that `next_change` found.
+pub fn Row.repaint(edit self, source: Row, start: Size, end: Size) {
+  claim @cells.size == old @cells.size
+
+  @copy_from(start, source, start, end)
+  if end == @cells.size { @wraps = source.wraps }
+}
+
+// Returns the first range of characters that differ from `before`, at `column` or to the right of
+// it. Whether the row wraps counts as a part of its last character.
+pub fn Row.next_change(self, before: Row, column: Size) -> (Size, Size)? {
+  require before.cells.size == @cells.size, column <= @cells.size
+  claim if result is some((start, end)) {
+    start < end and @is_boundary(start) and @is_boundary(end)
+  }
+
+  width = @cells.size
+  if column == width { return none }
+  limit = if @wraps == before.wraps { width } else { @whole_characters(width - 1, width).0 }
+
+  var start = column
+  while start < limit {
+    decreases limit - start
+
+    start += count_certainly_same(@cells[start..limit], before.cells[start..limit])
+    if start == limit or not @has_same_cell(before, start) { break }
+    start += 1
+  }
+
+  if start == width { return none }
+  var end = start + 1
+  while end < width and (end >= limit or not @has_same_cell(before, end) or not @is_boundary(end)) {
+    end += 1
+  }
+
+  @whole_characters(start, end)
+}
+
+fn Row.has_same_cell(self, other: Row, column: Size) -> Bool {
+  (mine, theirs) = (@cells[column], other.cells[column])
+  if not (mine.is_cluster() and theirs.is_cluster()) { return mine == theirs }
+  mine.kind() == theirs.kind()
+    and mine.style_bits() == theirs.style_bits()
+    and @clusters.at(mine.code()) == other.clusters.at(theirs.code())
+}
+
+const block_size = 16
+
+// Counts the cells at the start whose words show that they're the same in both.
+simd fn count_certainly_same(a: [Cell], b: [Cell]) -> Size {
+  require a.size == b.size
+  claim result <= a.size
+
+  var at: Size = 0
+  while at + block_size <= a.size {
+    var doubt: u64 = 0
+    for k in 0..block_size { doubt |= a[at + k].doubt(b[at + k]) }
+    if doubt != 0 { break }
+    at += block_size
+  }
+
+  while at < a.size and a[at].doubt(b[at]) == 0 { at += 1 }
+  at
+}
+
 // Prepares some columns to be overwritten, by blanking a wide character that's only half in them.
 fn Row.cut_around(edit self, start: Size, end: Size) {
   require start <= end <= @cells.size

@@ -1,0 +1,57 @@
+// The unit in which changes between frames are reported.
+
+import ./row { Row }
+import ./style { Style }
+
+// Whole characters that are side by side in one row, from column `start` up to but not including
+// `end`. A run borrows them from the frame that it was found in.
+pub type Run {
+  pub readonly row: Size,
+  pub readonly start: Size,
+  pub readonly end: Size,
+  source: read Row,
+}
+  claim @start < @end and @source.is_boundary(@start) and @source.is_boundary(@end)
+
+pub fn Run.text(self) -> Text {
+  var text = ""
+  @add_text(edit text)
+  text
+}
+
+// Appends the run's text to a buffer that the caller can reuse.
+pub fn Run.add_text(self, edit out: Text) { @source.add_text(@start, @end, edit out) }
+
+// Splits the run where its style changes, and visits the parts from left to right.
+pub fn Run.each_span<E>(self, visit: fn(Run, Style) fails E) fails E {
+  var start = @start
+  while start < @end {
+    decreases @end - start
+
+    first = @source.cells[start]
+    var end = start + 1
+    while end < @end and @source.cells[end].style_bits() == first.style_bits() { end += 1 }
+    visit(Run { row: @row, start, end, source: @source }, first.style())
+    start = end
+  }
+}
+
+// Returns the first run in which `after` differs from `before`, at `column` or to the right of it.
+pub fn next_change(before: Row, after: Row, row: Size, column: Size) -> Run? {
+  from after
+  require before.cells.size == after.cells.size, after.is_boundary(column)
+
+  (start, end) = try after.next_change(before, column)
+  Run { row, start, end, source: after }
+}
+
+pub fn whole_row(source: Row, row: Size) -> Run {
+  Run { row, start: 0, end: source.cells.size, source }
+}
+
+pub fn apply(run: Run, edit target: Row) {
+  require target.cells.size == run.source.cells.size
+  claim target.cells.size == old target.cells.size
+
+  target.repaint(run.source, run.start, run.end)
+}
