@@ -5,7 +5,9 @@
 
 pub module
 
+import ./src/geometry { visible_part }
 import ./src/pieces { Pieces }
+import ./src/rewrap
 import ./src/row as rows { Row }
 import ./src/run as runs
 import ./src/style as styles { StyleBits }
@@ -16,12 +18,8 @@ pub type Color = styles.Color
 pub type Style = styles.Style
 pub type Mask = styles.Mask
 pub type Run = runs.Run
-
-// Columns and rows count from 0, at the top left.
-pub data Position { column: Size, row: Size }
-
-// Any part of a rectangle that's off the screen is ignored.
-pub data Rect { column: Int, row: Int, width: Size, height: Size }
+pub type Position = geometry.Position
+pub type Rect = geometry.Rect
 
 // What a person sees as one character. It starts at `column`, and its width is 1 or 2.
 pub data Character { text: Text, style: Style, column: Size, width: Size }
@@ -222,13 +220,6 @@ spec fn Screen.has_text_of(self, other: Screen) -> Bool {
     and every slot in 0..@height { @ring[slot].has_text_of(other.ring[slot]) }
 }
 
-// Returns the start and end of the part of a range that's in 0..limit, if there's any.
-fn visible_part(start: Int, size: Size, limit: Size) -> (Size, Size)? {
-  if start >= limit { return none }
-  (first, end) = (max(start, 0), min(start + size, limit))
-  if first < end { (first, end) } else { none }
-}
-
 // Fills `area` with spaces. A double-width character that's half in it becomes two spaces.
 pub fn Screen.erase(edit self, area: Rect, style: Style = Style {}) {
   (left, right) = visible_part(area.column, area.width, @width) else return
@@ -273,6 +264,31 @@ pub fn Screen.scroll_rows(edit self, top: Size, bottom: Size, count: Int, style:
   } else {
     for row in reverse top..leaving { @ring.swap(@slot(row), @slot(row + distance)) }
   }
+}
+
+// Changes the size, and wraps each line again at the new width. The cursor stays with its
+// character.
+//
+// Returns how many rows had to be dropped, not counting blank ones below the text and the cursor.
+// They go from the top, as far as the cursor's row, and then from the bottom.
+pub fn Screen.resize(edit self, width: Int, height: Int) -> Size fails BadSize {
+  claim if succeeds { @has_size(width, height) } else { identical(self, old self) }
+
+  var resized = Screen.new(width, height), in_order = List<read Row>()
+  for row in 0..@height { in_order.push(@ring[@slot(row)]) }
+  layout = rewrap.plan(in_order, @cursor, resized.width)
+  dropped = max(layout.needed_rows - height, 0)
+  first_kept = min(dropped, layout.cursor.row)
+  for move in layout.moves {
+    edit target = resized.ring.get(move.row - first_kept) else continue
+    target.copy_from(move.column, in_order[move.source], move.start, move.end)
+    if move.wraps { target.wrap_at(move.column + move.end - move.start) }
+  }
+
+  resized.end_line_above(height)
+  resized.move_to(layout.cursor.column, layout.cursor.row - first_kept)
+  self = resized
+  dropped
 }
 
 // Visits each run of characters in which `after` differs from `before`, from the top left. The

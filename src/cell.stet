@@ -57,6 +57,8 @@ pub fn Cell.kind(self) -> Kind {
 
 pub fn Cell.is_cluster(self) -> Bool { (@word & cluster_tag) != 0 }
 
+pub fn Cell.is_space(self) -> Bool { @code() == ' ' and not @is_cluster() and @kind() != :tail }
+
 pub fn Cell.style_bits(self) -> StyleBits { @word >> style_shift }
 
 pub fn Cell.style(self) -> Style { unpack(@style_bits()) }

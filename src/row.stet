@@ -51,6 +51,20 @@ pub fn Row.whole_characters(self, start: Size, end: Size) -> (Size, Size) {
   (start - Int(not @is_boundary(start)), end + Int(not @is_boundary(end)))
 }
 
+// Returns how many columns are part of the row's line, which is all of them but a gap.
+pub fn Row.line_end(self) -> Size { @cells.size - Int(@cells[@cells.size - 1].kind() == :gap) }
+
+// Returns the column from which there are only spaces.
+pub fn Row.text_end(self) -> Size {
+  if @cells.find_last_where(cell => not cell.is_space()) is some(last) { last + 1 } else { 0 }
+}
+
+// Returns where the line has to be cut for its whole characters from `start` to fit in `room`.
+pub fn Row.fitting_end(self, start: Size, room: Size) -> Size {
+  end = min(start + room, @line_end())
+  end - Int(not @is_boundary(end))
+}
+
 // Appends the text of the columns from `start` up to `end`.
 pub fn Row.add_text(self, start: Size, end: Size, edit out: Text) {
   for cell in @cells[start..end] {

@@ -1,0 +1,70 @@
+import cellgrid { BadSize, Character, Mask, Position, Rect, Style }
+import ./helpers { picture, written }
+
+fn rewrapped(text: Str, old_width: Int, new_width: Int) -> Text {
+  var screen = written(old_width, 3, text)
+  expect screen.resize(new_width, 3) == 0
+  picture(screen)
+}
+
+expect rewrapped("abcde\nf", 5, 3) == "abc>de |f  |"
+expect rewrapped("abcde\nf", 3, 5) == "abcde|f    |     |"
+
+test "a space at the edge is kept, and the gap that a wide character left isn't" {
+  expect rewrapped("ab 日", 3, 5) == "ab 日|     |     |"
+  expect rewrapped("ab日", 3, 5) == "ab日 |     |     |"
+}
+
+test "a wide character that no longer fits moves to the next row, with its style" (style: Style) {
+  var screen = written(4, 2, "ab")
+  screen.write("🇫🇷", style)
+  expect screen.resize(3, 2) == 0 and picture(screen) == "ab >🇫🇷 |"
+  expect screen.character_at(0, 1) == Character { text: "🇫🇷", style, column: 0, width: 2 }
+}
+
+test "a highlight across a row doesn't push the next line down" {
+  bar = Style { inverse: true }
+  var screen = written(8, 2, "a\nb")
+  screen.restyle(Rect { column: 0, row: 0, width: 8, height: 1 }, bar, Mask.all())
+  expect screen.resize(3, 2) == 0 and picture(screen) == "a  |b  |"
+  expect screen.character_at(2, 0)?.style == bar
+}
+
+test "rows are dropped from the top, but never the cursor's" {
+  (column, expected) = each((7, "ef>gh|"), (2, "cd>ef|"), (0, "ab>cd|"))
+  var screen = written(8, 5, "abcdefgh")
+  screen.move_to(column, 0)
+  expect screen.resize(2, 2) == 2 and picture(screen) == expected
+}
+
+test "a refused size changes nothing" {
+  var screen = written(4, 2, "日本")
+  expect screen.resize(1, 2) fails BadSize { width: 1, height: 2 }
+  expect screen == written(4, 2, "日本")
+}
+
+const words: List<Text> = ["a", " ", "\n", "日", "e\u{301}", "🇫🇷"]
+
+type Word = Int where 0 <= it < 6
+type SmallWidth = Int where 2 <= it <= 9
+
+test "resizing between two writes is the same as starting at the last size" (
+  first: List<Word>,
+  second: List<Word>,
+  widths: [SmallWidth; 3],
+) {
+  (start, end) = (first.map(word => words[word]).join(""), second.map(word => words[word]).join(""))
+  height = first.size + second.size + 1
+  var screen = written(widths[0], height, start)
+  for width in widths { expect screen.resize(width, height) == 0 }
+  screen.write(end)
+
+  // A resize lets go of the spaces at the end of a finished line.
+  var trimmed = copy start
+  while trimmed.contains(" \n") and widths.any(width => width != widths[0]) {
+    trimmed = trimmed.replace(" \n", "\n")
+  }
+
+  expected = written(widths[2], height, trimmed + end)
+  expect picture(screen) == picture(expected) and screen == expected
+}
