@@ -134,6 +134,45 @@ pub fn Screen.write(edit self, text: Str, style: Style = Style {}) {
   }
 }
 
+// Writes a label or a pane. Text starts at the top left of the part of `area` that's on the screen,
+// and wraps inside it. Returns the text that didn't fit. It never scrolls or moves the cursor.
+pub fn Screen.write_in(edit self, area: Rect, text: Str, style: Style = Style {}) -> Str {
+  from text
+
+  (left, right) = visible_part(area.column, area.width, @width) else return text
+  (top, bottom) = visible_part(area.row, area.height, @height) else return text
+  bits = styles.pack(style)
+  var pieces = Pieces.new(text)
+  for row in top..bottom {
+    fill_row(edit @ring[@slot(row)], left, right, edit pieces, bits)
+  }
+
+  pieces.rest
+}
+
+// Takes pieces up to the end of a line, or until the next one doesn't fit.
+fn fill_row(edit row: Row, left: Size, right: Size, edit pieces: Pieces, style: StyleBits) {
+  claim row.cells.size == old row.cells.size
+
+  var column = left
+  loop {
+    var ahead = copy pieces
+    piece = ahead.next(max(right - column, 1)) else return
+    if column + piece.width() > right { return }
+    pieces = ahead
+    match piece {
+      :ascii(ascii) => row.put_ascii(column, ascii, style)
+      :glyph(glyph) => row.put_glyph(column, glyph, style)
+      :tab => column = left + next_tab_stop(column - left, right - left)
+      :line_feed => return
+      :carriage_return => column = left
+      :invisible => {}
+    }
+
+    column += piece.width()
+  }
+}
+
 const tab_width = 8
 
 fn next_tab_stop(column: Size, width: Size) -> Size { min((column + 1).round_up(tab_width), width) }

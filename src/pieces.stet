@@ -17,6 +17,15 @@ pub fn Glyph.width(self) -> Size {
   }
 }
 
+// Returns how many cells the piece fills.
+pub fn Piece.width(self) -> Size {
+  match self {
+    :ascii(text) => text.size
+    :glyph(glyph) => glyph.width()
+    :tab | :line_feed | :carriage_return | :invisible => 0
+  }
+}
+
 // `oversized` counts the bytes at the start of `rest` that remain of a cluster which is too wide
 // for two cells. Finding that cluster's end again for each of its parts would be quadratic.
 pub type Pieces { pub readonly rest: Str, oversized: Size }

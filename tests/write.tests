@@ -1,4 +1,4 @@
-import cellgrid { BadSize, Character, Position, Screen, Style }
+import cellgrid { BadSize, Character, Position, Rect, Screen, Style }
 import ./helpers { picture, written }
 
 test "a size that can't work is refused" {
@@ -43,4 +43,24 @@ test "either cell of a wide character gives back its text and style" (style: Sty
 test "there's no character off the screen" {
   (column, row) = each((-1, 0), (4, 0), (0, -1), (0, 2))
   expect Screen.new(4, 2).character_at(column, row) is none
+}
+
+// Shows the screen, and then the text that was left over.
+fn in_pane(column: Int, width: Size, text: Str) -> Text {
+  var screen = written(5, 2, ".....\n.....")
+  rest = screen.write_in(Rect { column, row: 0, width, height: 2 }, text)
+  expect screen.cursor == Position { column: 5, row: 1 }
+  picture(screen) + rest
+}
+
+expect in_pane(1, 3, "abcdefgh") == ".abc.|.def.|gh"
+expect in_pane(1, 3, "abc\ndef\ngh") == ".abc.|.def.|gh"
+expect in_pane(1, 3, "ab日本") == ".ab..|.日..|本"
+expect in_pane(1, 3, "ab\rc\td") == ".cb..|.d...|"
+expect in_pane(3, 9, "abc") == "...ab|...c.|"
+expect in_pane(-1, 3, "abc") == "ab...|c....|"
+expect in_pane(5, 3, "abc") == ".....|.....|abc"
+
+test "a wide character stays out of a pane of one column" {
+  expect in_pane(0, 1, "a日b") == "a....|.....|日b"
 }
