@@ -84,13 +84,11 @@ pub fn Screen.character_at(self, column: Int, row: Int) -> Character? {
   Character { text, style: line.cells[start].style(), column: start, width: end - start }
 }
 
-// Returns a row as it's shown, with all of its spaces.
-pub fn Screen.row_text(self, row: Size) -> Text {
+// Returns all of a row's cells, to read or paint.
+pub fn Screen.row(self, row: Size) -> Run {
   require row < @height
 
-  var text = ""
-  @ring[@slot(row)].add_text(0, @width, edit text)
-  text
+  runs.whole_row(@ring[@slot(row)], row)
 }
 
 // Whether a row's line ran out of room, and goes on in the next row.
@@ -387,7 +385,7 @@ fn next_change(before: Screen, after: Screen, edit search: Position) -> Run? {
     Position { column, row } = search
     line = after.ring[after.slot(row)]
     search = Position { column: 0, row: row + 1 }
-    if not before.has_size(after.width, after.height) { return runs.whole_row(line, row) }
+    if not before.has_size(after.width, after.height) { return after.row(row) }
     if runs.next_change(before.ring[before.slot(row)], line, row, column) is some(run) {
       search = Position { column: run.end, row }
       return run

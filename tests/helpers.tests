@@ -10,7 +10,7 @@ pub fn written(width: Int, height: Int, text: Str) -> Screen {
 pub fn picture(screen: Screen) -> Text {
   var out = ""
   for row in 0..screen.height {
-    out.add("{screen.row_text(row)}{if screen.wraps(row) { ">" } else { "|" }}")
+    out.add("{screen.row(row).text()}{if screen.wraps(row) { ">" } else { "|" }}")
   }
 
   out
