@@ -52,6 +52,11 @@ pub fn Pieces.next(edit self, max_ascii: Size) -> Piece? {
   }
 
   if @oversized == 0 {
+    if first_standalone(@rest) is some((char, width)) {
+      _ = @advance(char.utf8_size())
+      return :glyph(:char(char, width == 2))
+    }
+
     cluster = unicode.first_graphemes(@rest, 1)
     width = unicode.display_width(cluster)
     if width <= 2 { return cluster_piece(@advance(cluster.size), width) }
@@ -67,6 +72,30 @@ fn Pieces.advance(edit self, size: Size) -> Str {
   taken = @rest[..size]
   @rest = @rest[size..]
   taken
+}
+
+// The widths of common characters that never form a cluster with one another. Text that keeps to
+// these skips Unicode's segmentation, which is most of the cost of writing it.
+table standalone_width(code: Int) -> Int? {
+  0x20..=0x7e     => 1  // ASCII
+  0xa0..=0x2ff    => 1  // Latin
+  0x370..=0x482   => 1  // Greek and Cyrillic
+  0x2500..=0x25fc => 1  // Boxes, blocks and shapes
+  0x2800..=0x28ff => 1  // Braille, which charts are drawn with
+  0x3041..=0x3096 => 2  // Hiragana
+  0x30a0..=0x30ff => 2  // Katakana
+  0x4e00..=0x9fff => 2  // Han
+  0xac00..=0xd7a3 => 2  // Hangul syllables
+  else            => none
+}
+
+// Returns the first character and its width, if it's plainly a cluster by itself.
+inline fn first_standalone(text: Str) -> (Char, Int)? {
+  var rest = text
+  char = try rest.next_char()
+  width = try standalone_width(Int(char))
+  if rest.next_char() is some(next) and standalone_width(Int(next)) is none { return none }
+  (char, width)
 }
 
 // Stands in for a character that could take over a terminal, such as an escape.

@@ -52,3 +52,15 @@ test "no piece is unsafe to print, and each is as wide as it says" (text: Text) 
     expect unicode.display_width(shown) == width
   }
 }
+
+test "the shortcut for common characters agrees with Unicode on each of them" {
+  set_time_limit(120s)
+  for code in 0..0x10000 {
+    width = standalone_width(code) else continue
+    char = try Char.of(u32(code))
+    expect unicode.char_width(char) == width and not char.is_unsafe_to_print()
+
+    // Of the classes that segmentation knows, these characters are in those of a, 가 and 각.
+    expect unicode.grapheme_count("a{char}{char}가{char}각{char}a") == 8
+  }
+}
