@@ -336,32 +336,42 @@ pub fn each_change<E>(before: Screen, after: Screen, visit: fn(Run) fails E) fai
 }
 
 // What it takes to turn one frame into another. It borrows the newer one.
-pub type Patch {
-  pub readonly runs: List<Run>,
-  pub readonly is_resize: Bool,
-  pub readonly width: Width,
-  pub readonly height: Size,
-  pub readonly cursor: Position,
-}
-  claim @cursor.column <= @width and @cursor.row < @height
+pub type Patch { pub readonly runs: List<Run>, pub readonly is_resize: Bool, after: read Screen }
+  claim every run in @runs { @after.is_source_of(run) }
 
 // Like `each_change`, but collects the runs. Their list is all that it allocates.
 pub fn diff(before: Screen, after: Screen) -> Patch {
   from after
+  claim identical(result.after, after)
+  claim result.is_resize == not before.has_size(after.width, after.height)
+  claim covers_changes(result.runs, before, after, Position { column: 0, row: after.height })
 
   var found = List<Run>(), search = Position { column: 0, row: 0 }
-  while next_change(before, after, edit search) is some(run) { found.push(run) }
-  is_resize = not before.has_size(after.width, after.height)
-  Patch { runs: found, is_resize, width: after.width, height: after.height, cursor: after.cursor }
+  while next_change(before, after, edit search) is some(run) {
+    invariant covers_changes(found, before, after, search)
+    invariant every earlier in found { after.is_source_of(earlier) }
+
+    found.push(run)
+  }
+
+  Patch { runs: found, is_resize: not before.has_size(after.width, after.height), after }
 }
 
 // Turns the older of a patch's two frames into the newer.
 pub fn Screen.apply(edit self, patch: Patch) {
-  require patch.is_resize or @has_size(patch.width, patch.height)
+  require patch.is_resize or @has_size(patch.after.width, patch.after.height)
+  claim @has_size(patch.after.width, patch.after.height) and @cursor == patch.after.cursor
+  claim @is_repaint_of(old self, patch, patch.runs.size)
 
-  if patch.is_resize { self = Screen.blank(patch.width, patch.height) }
-  for run in patch.runs { runs.apply(run, edit @ring[@slot(run.row)]) }
-  @cursor = patch.cursor
+  if patch.is_resize { self = Screen.blank(patch.after.width, patch.after.height) }
+  for done, run in patch.runs {
+    invariant @has_size(patch.after.width, patch.after.height)
+    invariant @is_repaint_of(old self, patch, done)
+
+    runs.apply(run, edit @ring[@slot(run.row)])
+  }
+
+  @cursor = patch.after.cursor
 }
 
 // Screens are equal if their cells, line ends and cursors are, however they came to be that way.
@@ -380,8 +390,25 @@ pub fn Screen.has_size(self, width: Int, height: Int) -> Bool {
 fn next_change(before: Screen, after: Screen, edit search: Position) -> Run? {
   from after
   claim never allocates
+  claim if result is some(run) { after.is_source_of(run) } else { search.row >= after.height }
+  claim every row in 0..after.height {
+    every column in 0..after.width {
+      if is_passed(column, row, search) and not is_passed(column, row, old search) {
+        before.agrees_at(after, column, row)
+          or result is some(run) and runs.covers(run, column, row)
+      }
+    }
+  }
 
   while search.row < after.height {
+    invariant every y in 0..after.height {
+      every x in 0..after.width {
+        if is_passed(x, y, search) and not is_passed(x, y, old search) {
+          before.agrees_at(after, x, y)
+        }
+      }
+    }
+
     Position { column, row } = search
     line = after.ring[after.slot(row)]
     search = Position { column: 0, row: row + 1 }
@@ -393,4 +420,47 @@ fn next_change(before: Screen, after: Screen, edit search: Position) -> Run? {
   }
 
   none
+}
+
+spec fn is_passed(column: Int, row: Int, search: Position) -> Bool {
+  row < search.row or row == search.row and column < search.column
+}
+
+// Two screens of one size have the same text, width and style in a cell. In the last column, they
+// also agree on whether the row wraps.
+pub spec fn Screen.agrees_at(self, other: Screen, column: Int, row: Int) -> Bool {
+  @has_size(other.width, other.height)
+    and 0 <= row < @height
+    and @ring[@slot(row)].agrees_at(other.ring[other.slot(row)], column)
+}
+
+spec fn Screen.is_source_of(self, run: Run) -> Bool {
+  run.row < @height and runs.is_from(run, @ring[@slot(run.row)])
+}
+
+// Each cell that the search has passed is either unchanged or in a run.
+spec fn covers_changes(found: [Run], before: Screen, after: Screen, search: Position) -> Bool {
+  every row in 0..after.height {
+    every column in 0..after.width {
+      if is_passed(column, row, search) {
+        before.agrees_at(after, column, row) or is_in_a_run(found, found.size, column, row)
+      }
+    }
+  }
+}
+
+spec fn is_in_a_run(found: [Run], count: Int, column: Int, row: Int) -> Bool {
+  any i in 0..min(count, found.size) { runs.covers(found[i], column, row) }
+}
+
+// The cells in the first `count` runs are up to date, and so are those that already were.
+spec fn Screen.is_repaint_of(self, before: Screen, patch: Patch, count: Int) -> Bool {
+  every row in 0..@height {
+    every column in 0..@width {
+      was_right = not patch.is_resize and before.agrees_at(patch.after, column, row)
+      if was_right or is_in_a_run(patch.runs, count, column, row) {
+        @agrees_at(patch.after, column, row)
+      }
+    }
+  }
 }

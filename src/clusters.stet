@@ -2,6 +2,10 @@
 // The entries share one buffer, so adding one seldom allocates.
 
 pub type Clusters { buffer: Text = "", ends: List<Size> = [] }
+  claim (@ends.last() else 0) == @buffer.size
+  claim every i in 0..@ends.size {
+    @ends[i] <= @buffer.size and (i == 0 or @ends[i - 1] <= @ends[i])
+  }
 
 pub fn Clusters.new() -> Clusters { Clusters {} }
 
@@ -10,6 +14,8 @@ pub fn Clusters.count(self) -> Size { @ends.size }
 // Returns the new entry's index.
 pub fn Clusters.add(edit self, cluster: Str) -> Size {
   claim result == old @count() and @count() == result + 1
+  claim @entry(result) == cluster.bytes
+  claim @extends(old self)
 
   @buffer.add(cluster)
   @ends.push(@buffer.size)
@@ -17,6 +23,8 @@ pub fn Clusters.add(edit self, cluster: Str) -> Size {
 }
 
 pub fn Clusters.at(self, index: Size) -> Str {
+  claim result.bytes == @entry(index)
+
   start = if index == 0 { 0 } else { @ends[index - 1] }
   @buffer[start..@ends[index]]
 }
@@ -24,4 +32,15 @@ pub fn Clusters.at(self, index: Size) -> Str {
 pub fn Clusters.clear(edit self) {
   @buffer.clear()
   @ends.clear()
+}
+
+pub spec fn Clusters.entry(self, index: Int) -> [u8] {
+  opaque
+
+  if not (0 <= index < @ends.size) { return [] }
+  @buffer.bytes.slice(if index == 0 { 0 } else { @ends[index - 1] }, @ends[index]) else []
+}
+
+pub spec fn Clusters.extends(self, earlier: Clusters) -> Bool {
+  earlier.count() <= @count() and every i in 0..earlier.count() { @entry(i) == earlier.entry(i) }
 }

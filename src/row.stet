@@ -20,6 +20,9 @@ pub type Width = Int where min_width <= it <= max_width
 pub type Row { pub readonly cells: List<Cell>, pub readonly wraps: Bool, clusters: Clusters }
   claim min_width <= @cells.size <= max_width
   claim has_no_halves(@cells)
+  claim every cell in @cells {
+    if cell.is_cluster() { cell.code() < @clusters.count() }
+  }
 
 // Each wide cell is followed by a tail in the same style, and a tail is found nowhere else.
 pub spec fn has_no_halves(cells: [Cell]) -> Bool {
@@ -31,6 +34,24 @@ pub spec fn has_no_halves(cells: [Cell]) -> Bool {
 
 spec fn are_halves(left: Cell, right: Cell) -> Bool {
   left.kind() == :wide and right.kind() == :tail and left.style_bits() == right.style_bits()
+}
+
+// Whether two cells, each read with its own table, have the same text, kind and style.
+spec fn are_alike(a: Cell, a_table: Clusters, b: Cell, b_table: Clusters) -> Bool {
+  if not (a.is_cluster() and b.is_cluster()) { return a == b }
+  a.kind() == b.kind()
+    and a.style_bits() == b.style_bits()
+    and a_table.entry(a.code()) == b_table.entry(b.code())
+}
+
+spec fn Row.matches_at(self, other: Row, column: Int) -> Bool {
+  0 <= column < min(@cells.size, other.cells.size)
+    and are_alike(@cells[column], @clusters, other.cells[column], other.clusters)
+}
+
+// Whether a row wraps counts as a part of its last cell.
+pub spec fn Row.agrees_at(self, other: Row, column: Int) -> Bool {
+  @matches_at(other, column) and (column + 1 < @cells.size or @wraps == other.wraps)
 }
 
 pub fn Row.new(width: Width) -> Row {
@@ -123,6 +144,7 @@ fn first_kind(is_wide: Bool) -> Kind {
 
 fn Row.put(edit self, column: Size, cell: Cell) {
   require cell.kind() != :tail, column + Int(cell.kind() == :wide) < @cells.size
+  proved require not cell.is_cluster() or cell.code() < @clusters.count()
   claim @cells.size == old @cells.size
 
   is_wide = cell.kind() == :wide
@@ -218,6 +240,12 @@ pub fn Row.copy_from(edit self, column: Size, source: Row, start: Size, end: Siz
   require start <= end, source.is_boundary(start), source.is_boundary(end)
   require column + end - start <= @cells.size
   claim @cells.size == old @cells.size
+  claim @wraps == old @wraps
+  claim if column == start {
+    every i in 0..@cells.size {
+      if start <= i < end or (old self).matches_at(source, i) { @matches_at(source, i) }
+    }
+  }
 
   count = end - start
   @make_room_for_clusters(count)
@@ -231,6 +259,9 @@ pub fn Row.copy_from(edit self, column: Size, source: Row, start: Size, end: Siz
 // Copies a range that `next_change` found.
 pub fn Row.repaint(edit self, source: Row, start: Size, end: Size) {
   claim @cells.size == old @cells.size
+  claim every i in 0..@cells.size {
+    if start <= i < end or (old self).agrees_at(source, i) { @agrees_at(source, i) }
+  }
 
   @copy_from(start, source, start, end)
   if end == @cells.size { @wraps = source.wraps }
@@ -244,12 +275,18 @@ pub fn Row.next_change(self, before: Row, column: Size) -> (Size, Size)? {
     start < end and @is_boundary(start) and @is_boundary(end)
   }
 
+  claim if result is some((_, end)) { column < end }
+  claim every i in column..(if result is some((start, _)) { start } else { @cells.size }) {
+    before.agrees_at(self, i)
+  }
+
   width = @cells.size
   if column == width { return none }
   limit = if @wraps == before.wraps { width } else { @whole_characters(width - 1, width).0 }
 
   var start = column
   while start < limit {
+    invariant every i in column..start { before.matches_at(self, i) }
     decreases limit - start
 
     start += count_certainly_same(@cells[start..limit], before.cells[start..limit])
@@ -267,6 +304,8 @@ pub fn Row.next_change(self, before: Row, column: Size) -> (Size, Size)? {
 }
 
 fn Row.has_same_cell(self, other: Row, column: Size) -> Bool {
+  claim result == other.matches_at(self, column)
+
   (mine, theirs) = (@cells[column], other.cells[column])
   if not (mine.is_cluster() and theirs.is_cluster()) { return mine == theirs }
   mine.kind() == theirs.kind()
@@ -280,6 +319,7 @@ const block_size = 16
 simd fn count_certainly_same(a: [Cell], b: [Cell]) -> Size {
   require a.size == b.size
   claim result <= a.size
+  claim every i in 0..result { a[i] == b[i] and not a[i].is_cluster() }
 
   var at: Size = 0
   while at + block_size <= a.size {
@@ -315,6 +355,8 @@ fn Row.cut_at(edit self, column: Size) {
 // they replace. Those are dropped here, once the table would have two entries for each column.
 fn Row.make_room_for_clusters(edit self, count: Size) {
   claim @cells.size == old @cells.size
+  claim @wraps == old @wraps
+  claim every i in 0..@cells.size { @matches_at(old self, i) }
 
   if @clusters.count() + count <= 2 * @cells.size { return }
   var in_use = Clusters.new()
@@ -324,14 +366,23 @@ fn Row.make_room_for_clusters(edit self, count: Size) {
 
 // Points the tagged cells, which refer to `source`, at copies of their clusters in `target`.
 fn move_clusters(edit cells: [Cell], source: Clusters, edit target: Clusters) {
-  claim every i in 0..cells.size {
-    cells[i].kind() == (old cells)[i].kind()
-      and cells[i].style_bits() == (old cells)[i].style_bits()
-  }
+  claim target.extends(old target)
+  claim every i in 0..cells.size { is_moved(cells[i], target, (old cells)[i], source) }
 
-  for edit cell in cells {
+  for at in 0..cells.size {
+    invariant target.extends(old target)
+    invariant every i in 0..at { is_moved(cells[i], target, (old cells)[i], source) }
+    invariant every i in at..cells.size { cells[i] == (old cells)[i] }
+
+    cell = cells[at]
     if cell.is_cluster() {
-      cell = Cell.of_cluster(target.add(source.at(cell.code())), cell.kind(), cell.style_bits())
+      cells[at] =
+        Cell.of_cluster(target.add(source.at(cell.code())), cell.kind(), cell.style_bits())
     }
   }
+}
+
+spec fn is_moved(cell: Cell, target: Clusters, original: Cell, source: Clusters) -> Bool {
+  are_alike(cell, target, original, source)
+    and (not cell.is_cluster() or cell.code() < target.count())
 }

@@ -55,3 +55,9 @@ pub fn apply(run: Run, edit target: Row) {
 
   target.repaint(run.source, run.start, run.end)
 }
+
+pub spec fn is_from(run: Run, source: Row) -> Bool { identical(run.source, source) }
+
+pub spec fn covers(run: Run, column: Int, row: Int) -> Bool {
+  run.row == row and run.start <= column < run.end
+}
