@@ -1,6 +1,7 @@
-// A law about several calls. This file is only here for its proof, and can't be imported by users.
+// Laws about how the package is called. This file is only here for its proofs, and can't be
+// imported by users.
 
-import ./cellgrid { Screen, diff }
+import ./cellgrid { Screen, diff, each_change }
 
 // Applying the reported runs to the old frame gives exactly the new one.
 pub fn catch_up(edit frame: Screen, after: Screen) {
@@ -10,4 +11,13 @@ pub fn catch_up(edit frame: Screen, after: Screen) {
   }
 
   frame.apply(diff(frame, after))
+}
+
+// Comparing frames allocates nothing, unless the caller's closure does.
+pub fn count_changes(before: Screen, after: Screen) -> Int {
+  claim never allocates
+
+  var count = 0
+  each_change(before, after, _ => { count += 1 })
+  count
 }
