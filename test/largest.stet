@@ -1,0 +1,43 @@
+// Runs the built package at the limits of its format, which the other tests are too slow to reach.
+
+import cellgrid { Screen, diff }
+
+fn check(holds: Bool, what: Str) {
+  if not holds { panic("not true: {what}") }
+}
+
+// The second pass uses the last index that a cell can hold, and the third has to reclaim some.
+fn overwrite_the_widest_row_with_clusters() {
+  width = 1 << 20
+  var screen = Screen.new(width, 1), shown = Screen.new(width, 1)
+  for pair in ["a\u{301}b\u{301}", "c\u{301}d\u{301}", "e\u{301}f\u{301}"] {
+    text = pair.repeat(width / 2)
+    screen.write("\r{text}")
+    shown.apply(diff(shown, screen))
+    check(shown.row(0).text() == text, "the widest row reads back")
+  }
+}
+
+// Making every row of the new width before dropping any would take terabytes.
+fn turn_a_tall_screen_into_a_wide_one() {
+  var screen = Screen.new(2, 500_000)
+  screen.write("日\n".repeat(499_999))
+  check(screen.resize(1 << 20, 2) == 499_998, "all but two rows are dropped")
+  check(screen.row(0).text().trim() == "日", "the last line is kept")
+}
+
+// Each text is a single cluster to Unicode, and would take hours if splitting it were quadratic.
+fn write_enormous_clusters() {
+  var screen = Screen.new(5, 2)
+  accented = "e" + "\u{301}".repeat(1_000_000)
+  screen.write(accented)
+  check(screen.character_at(0, 0)?.text == accented, "a million accents share a cell")
+  screen.write("\u{1100}".repeat(1_000_000))
+  check(screen.row(1).text() == "\u{1100}\u{1100} ", "a cluster that's too wide is wrapped")
+}
+
+fn main() {
+  overwrite_the_widest_row_with_clusters()
+  turn_a_tall_screen_into_a_wide_one()
+  write_enormous_clusters()
+}
