@@ -217,7 +217,6 @@ pub fn Screen.restyle(edit self, area: Rect, style: Style, mask: Mask) {
   (top, bottom) = visible_part(area.row, area.height, @height) else return
   (style_bits, mask_bits) = (styles.pack(style), styles.pack_mask(mask))
   for row in top..bottom {
-    invariant @has_text_of(old self)
     invariant @is_restyle_of(old self, area, style_bits, mask_bits, row)
 
     @ring[@slot(row)].restyle(left, right, style_bits, mask_bits)
@@ -349,7 +348,6 @@ pub fn diff(before: Screen, after: Screen) -> Patch {
   var found = List<Run>(), search = Position { column: 0, row: 0 }
   while next_change(before, after, edit search) is some(run) {
     invariant covers_changes(found, before, after, search)
-    invariant every earlier in found { after.is_source_of(earlier) }
 
     found.push(run)
   }

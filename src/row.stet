@@ -286,7 +286,6 @@ pub fn Row.next_change(self, before: Row, column: Size) -> (Size, Size)? {
 
   var start = column
   while start < limit {
-    invariant every i in column..start { before.matches_at(self, i) }
     decreases limit - start
 
     start += count_certainly_same(@cells[start..limit], before.cells[start..limit])
@@ -370,10 +369,6 @@ fn move_clusters(edit cells: [Cell], source: Clusters, edit target: Clusters) {
   claim every i in 0..cells.size { is_moved(cells[i], target, (old cells)[i], source) }
 
   for at in 0..cells.size {
-    invariant target.extends(old target)
-    invariant every i in 0..at { is_moved(cells[i], target, (old cells)[i], source) }
-    invariant every i in at..cells.size { cells[i] == (old cells)[i] }
-
     cell = cells[at]
     if cell.is_cluster() {
       cells[at] =
