@@ -12,3 +12,18 @@
 4. Comparing frames allocates nothing for rows that didn't change.
 5. Resizing never loses, reorders or restyles my text while the screen has room for it.
 6. A cell is eight bytes, and gives back the character, colors and styles that I put in it.
+
+## Other rules
+- Widths are those of Stet's `unicode.display_width`. Characters of ambiguous width take one column.
+- Lines wrap between characters, and not between words.
+- A line feed goes to the start of the next row, and a carriage return to the start of this one. A tab moves to the next multiple of eight columns, or to the edge, and erases nothing.
+- Any other control character is shown as U+FFFD, so text can't send commands to the terminal.
+- An invisible character that's no part of a cluster, such as a zero-width space or a direction mark, is left out.
+- Clusters aren't joined across two writes. An accent with no letter before it takes a cell, on a no-break space.
+- A cluster of more than two columns, as some Indic syllables are, is split before each character that has a width.
+- Overwriting or erasing half of a double-width character turns the other half into a space, in the style that it had.
+- The cell that `write` skips before a double-width character is blanked, and isn't text to a resize. `write_in` leaves such a cell as it was.
+- Spaces at the end of a line aren't text to a resize, unless they come before the cursor. They keep their styles as far as they fit, and never take a new row. New cells have the default style.
+- A wrapped line is broken where a line feed is written, where a row's last cell is erased, above a row that's wholly erased, and where scrolling parts two rows. `write_in` neither joins nor breaks lines.
+- A row whose only change is whether it wraps reports its last character as a run. So does one whose last cell changes between a skipped cell and a space.
+- A cursor that has moved makes no run, but `apply` moves it.
