@@ -15,7 +15,11 @@ fn Line.width(self) -> Int { @letters.sum(letter => letter.width) }
 
 // Returns each letter with its column.
 pub fn Line.placed(self) -> List<(Int, Letter)> {
-  List.filled_by(@letters.size, i => (@letters[..i].sum(letter => letter.width), @letters[i]))
+  var column = 0
+  @letters.map(letter => {
+    column += letter.width
+    (column - letter.width, letter)
+  })
 }
 
 fn Line.put(edit self, at: Int, new: Letter) {
@@ -58,6 +62,7 @@ pub fn Model.write(edit self, letter: Letter) {
       @end_line(@row)
       @next_row()
     }
+    "" => {}
     "\r" => @column = 0
     "\t" => @column = min(@column / 8 * 8 + 8, @width)
     else => {
@@ -92,6 +97,7 @@ pub fn Model.write_in(edit self, area: Rect, letters: [Letter]) -> List<Letter> 
     if left >= right or row >= bottom or column + letter.width > right { return letters[index..] }
     match letter.text {
       "\n" => (column, row) = (left, row + 1)
+      "" => {}
       "\r" => column = left
       "\t" => column = min(left + (column - left) / 8 * 8 + 8, right)
       else => @lines[row].put(column, letter)

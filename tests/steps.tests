@@ -1,8 +1,9 @@
 // Takes generated steps on a screen and on the model, and checks every rule after each.
 
-import cellgrid { Character, Mask, Position, Rect, Screen, Style, diff, each_change }
+import cellgrid { Character, Mask, Position, Rect, Run, Screen, Style, diff, each_change }
 import random
 import ./model { Letter, Model }
+import ./splitting { any_text, split }
 
 table Token       | text: Str      | width: Int {
   letter          | "a"            | 1
@@ -35,31 +36,47 @@ fn draw_area(edit rng: random.Rng, screen: Screen) -> Rect {
   }
 }
 
-fn draw_letters(edit rng: random.Rng, style: Style) -> List<Letter> {
+// A `large` screen has rows and texts that are long enough for the vector code.
+table Scale | widths: List<Int> {
+  small     | [5, 2, 3, 4, 9, 19]
+  large     | [70, 8, 17, 63, 64, 65, 131]
+}
+
+// Returns each letter with the text that it's written as.
+fn draw_letters(edit rng: random.Rng, scale: Scale, style: Style) -> List<(Text, Letter)> {
+  if scale == :large { return split(any_text(edit rng), style) }
   List.filled_by(rng.below(12), _ => {
     token = Token.all[rng.below(Token.all.size)]
-    Letter { text: token.text, width: token.width, style }
+    (copy token.text, Letter { text: token.text, width: token.width, style })
   })
 }
 
-fn joined(letters: [Letter]) -> Text { letters.map(letter => letter.text).join("") }
+fn joined(parts: [(Text, Letter)]) -> Text { parts.map(part => part.0).join("") }
 
 type Step = write | write_elsewhere | write_in | move | restyle | erase | scroll | resize
 
-fn take_step(step: Step, edit rng: random.Rng, edit screen: Screen, edit model: Model) {
+fn take_step(
+  step: Step,
+  scale: Scale,
+  edit rng: random.Rng,
+  edit screen: Screen,
+  edit model: Model,
+) {
   style = styles[rng.below(styles.size)]
-  letters = draw_letters(edit rng, style)
+  parts = draw_letters(edit rng, scale, style)
+  letters = parts.map(part => part.1)
   area = draw_area(edit rng, screen)
   match step {
     :write => {
-      screen.write(joined(letters), style)
+      screen.write(joined(parts), style)
       for letter in letters { model.write(letter) }
     }
     :write_elsewhere => for part in [Step.move, :write] {
-      take_step(part, edit rng, edit screen, edit model)
+      take_step(part, scale, edit rng, edit screen, edit model)
     }
     :write_in => {
-      expect screen.write_in(area, joined(letters), style) == joined(model.write_in(area, letters))
+      left_over = parts.last_items(model.write_in(area, letters).size)
+      expect screen.write_in(area, joined(parts), style) == joined(left_over)
     }
     :move => {
       (model.column, model.row) = (rng.below(screen.width + 1), rng.below(screen.height))
@@ -81,7 +98,7 @@ fn take_step(step: Step, edit rng: random.Rng, edit screen: Screen, edit model: 
       model.scroll(top, bottom, count, style)
     }
     :resize => {
-      (width, height) = ([2, 3, 4, 5, 9, 19][rng.below(6)], 1 + rng.below(6))
+      (width, height) = (scale.widths[rng.below(scale.widths.size)], 1 + rng.below(6))
       expect screen.resize(width, height) == model.resize(width, height)
     }
   }
@@ -124,13 +141,40 @@ fn expected_runs(before: Model, after: Model) -> List<(Int, Int, Int)> {
   runs
 }
 
+data Span { start: Int, end: Int, text: Text, style: Style }
+
+fn spans_of(run: Run) -> List<Span> {
+  var spans = List<Span>()
+  run.each_span((span, style) => {
+    spans.push(Span { start: span.start, end: span.end, text: span.text(), style })
+  })
+
+  spans
+}
+
+fn expected_spans(model: Model, run: Run) -> List<Span> {
+  var spans = List<Span>()
+  for (start, Letter { text, width, style, .. }) in model.lines[run.row].placed() {
+    if not (run.start <= start < run.end) { continue }
+    if edit spans.last() is some(last) and last.style == style {
+      last.end += width
+      last.text.add(text)
+    } else {
+      spans.push(Span { start, end: start + width, text, style })
+    }
+  }
+
+  spans
+}
+
 // Each inner list is what's drawn between two frames.
-fn play(frames: [List<Step>], edit rng: random.Rng) {
-  var screen = Screen.new(5, 4), shown = Screen.new(5, 4), model = Model.new(5, 4)
+fn play(frames: [List<Step>], scale: Scale, edit rng: random.Rng) {
+  width = scale.widths[0]
+  var screen = Screen.new(width, 4), shown = Screen.new(width, 4), model = Model.new(width, 4)
   for steps in frames {
     earlier = copy model
     for step in steps {
-      take_step(step, edit rng, edit screen, edit model)
+      take_step(step, scale, edit rng, edit screen, edit model)
       expect_same(screen, model)
     }
 
@@ -138,7 +182,9 @@ fn play(frames: [List<Step>], edit rng: random.Rng) {
     each_change(shown, screen, run => runs.push((run.row, run.start, run.end)))
     expect runs == expected_runs(earlier, model)
     patch = diff(shown, screen)
-    expect patch.runs.size == runs.size
+    expect patch.runs.map(run => (Int(run.row), Int(run.start), Int(run.end))) == runs
+    for run in patch.runs { expect spans_of(run) == expected_spans(model, run) }
+    expect (shown == screen) == (earlier == model)
     shown.apply(patch)
     expect_same(shown, model)
   }
@@ -146,13 +192,29 @@ fn play(frames: [List<Step>], edit rng: random.Rng) {
 
 test "a screen and its patched copy agree with the model" (frames: List<List<Step>>, seed: u32) {
   var rng = random.new(seed)
-  play(frames, edit rng)
+  play(frames, :small, edit rng)
+}
+
+fn play_session(frame_count: Size, scale: Scale, seed: u32) {
+  var rng = random.new(seed)
+  frames = List.filled_by(frame_count, _ => {
+    List.filled_by(rng.below(4), _ => Step.all[rng.below(Step.all.size)])
+  })
+
+  play(frames, scale, edit rng)
 }
 
 test "they still agree after a long session" {
   set_time_limit(120s)
-  var rng = random.new(1)
-  frames =
-    List.filled_by(2000, _ => List.filled_by(rng.below(4), _ => Step.all[rng.below(Step.all.size)]))
-  play(frames, edit rng)
+  play_session(2000, :small, 1)
+}
+
+test "they agree on long rows, with text of every kind" (seed: u32) {
+  set_time_limit(120s)
+  play_session(3, :large, seed)
+}
+
+test "they agree after a long session on long rows" {
+  set_time_limit(120s)
+  play_session(150, :large, 1)
 }
