@@ -106,17 +106,21 @@ pub fn Screen.move_to(edit self, column: Size, row: Size) {
 
 // Writes at the cursor, as a terminal does. Text wraps at the right edge, and the screen scrolls at
 // the bottom. A cluster, such as a letter and its accents, has to arrive in one call.
-pub fn Screen.write(edit self, text: Str, style: Style = Style {}) {
-  bits = styles.pack(style)
+pub inline fn Screen.write(edit self, text: Str, style: Style = Style {}) {
+  @write_packed(text, styles.pack(style))
+}
+
+simd fn Screen.write_packed(edit self, text: Str, bits: StyleBits) {
   var pieces = Pieces.new(text)
   loop {
-    room = @width - @cursor.column
-    piece = pieces.next(if room > 0 { room } else { @width }) else return
+    pieces.skip(rest => {
+      (size, end) = @ring[@slot(@cursor.row)].put_text(@cursor.column, @width, rest, bits)
+      @cursor.column = end
+      size
+    })
+
+    piece = pieces.next() else return
     match piece {
-      :ascii(ascii) => {
-        at = @advance(ascii.size)
-        @ring[@slot(at.row)].put_ascii(at.column, ascii, bits)
-      }
       :glyph(glyph) => {
         at = @advance(glyph.width())
         @ring[@slot(at.row)].put_glyph(at.column, glyph, bits)
@@ -134,32 +138,44 @@ pub fn Screen.write(edit self, text: Str, style: Style = Style {}) {
 
 // Writes a label or a pane. Text starts at the top left of the part of `area` that's on the screen,
 // and wraps inside it. Returns the text that didn't fit. It never scrolls or moves the cursor.
-pub fn Screen.write_in(edit self, area: Rect, text: Str, style: Style = Style {}) -> Str {
+pub inline fn Screen.write_in(edit self, area: Rect, text: Str, style: Style = Style {}) -> Str {
+  from text
+
+  @write_packed_in(area, text, styles.pack(style))
+}
+
+simd fn Screen.write_packed_in(edit self, area: Rect, text: Str, bits: StyleBits) -> Str {
   from text
 
   (left, right) = visible_part(area.column, area.width, @width) else return text
   (top, bottom) = visible_part(area.row, area.height, @height) else return text
-  bits = styles.pack(style)
   var pieces = Pieces.new(text)
   for row in top..bottom {
     fill_row(edit @ring[@slot(row)], left, right, edit pieces, bits)
+    if pieces.rest.is_empty() { break }
   }
 
   pieces.rest
 }
 
 // Takes pieces up to the end of a line, or until the next one doesn't fit.
-fn fill_row(edit row: Row, left: Size, right: Size, edit pieces: Pieces, style: StyleBits) {
+inline fn fill_row(edit row: Row, left: Size, right: Size, edit pieces: Pieces, style: StyleBits) {
   claim row.cells.size == old row.cells.size
 
   var column = left
   loop {
+    pieces.skip(rest => {
+      (size, end) = row.put_text(column, right, rest, style)
+      column = end
+      size
+    })
+
+    if pieces.rest.is_empty() { return }
     var ahead = copy pieces
-    piece = ahead.next(max(right - column, 1)) else return
+    piece = ahead.next() else return
     if column + piece.width() > right { return }
     pieces = ahead
     match piece {
-      :ascii(ascii) => row.put_ascii(column, ascii, style)
       :glyph(glyph) => row.put_glyph(column, glyph, style)
       :tab => column = left + next_tab_stop(column - left, right - left)
       :line_feed => return

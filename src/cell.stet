@@ -23,13 +23,21 @@ pub table Kind | bits: u64 {
   gap          | 3 << 22
 }
 
-pub type Cell { word: u64 }
+pub data Cell { word: u64 }
 
 pub fn Cell.of_char(char: Char, kind: Kind, style: StyleBits) -> Cell {
   claim not result.is_cluster() and result.code() == Int(char)
   claim result.kind() == kind and result.style_bits() == style
 
-  Cell { word: (style << style_shift) | kind.bits | u64(Int(char)) }
+  Cell.of_code(Int(char), kind, style)
+}
+
+// The code has to be a character's.
+pub fn Cell.of_code(code: Code, kind: Kind, style: StyleBits) -> Cell {
+  claim not result.is_cluster() and result.code() == code
+  claim result.kind() == kind and result.style_bits() == style
+
+  Cell { word: (style << style_shift) | kind.bits | u64(code) }
 }
 
 pub fn Cell.of_cluster(index: Code, kind: Kind, style: StyleBits) -> Cell {

@@ -1,14 +1,14 @@
 // Splits text into the pieces that go in cells, and decides how wide each is.
 
 import unicode
+import ./standalone { is_break, read_char }
 
 pub type Glyph =
   | char(Char, Bool)  // The Bool says that it's double-width.
   | cluster(Str, Bool)
   | lone_marks(Str)  // Accents with no letter before them, which take one column.
 
-// `ascii` is one or more printable characters, each of which takes one column.
-pub type Piece = ascii(Str) | glyph(Glyph) | tab | line_feed | carriage_return | invisible
+pub type Piece = glyph(Glyph) | tab | line_feed | carriage_return | invisible
 
 pub fn Glyph.width(self) -> Size {
   match self {
@@ -20,7 +20,6 @@ pub fn Glyph.width(self) -> Size {
 // Returns how many cells the piece fills.
 pub fn Piece.width(self) -> Size {
   match self {
-    :ascii(text) => text.size
     :glyph(glyph) => glyph.width()
     :tab | :line_feed | :carriage_return | :invisible => 0
   }
@@ -32,29 +31,22 @@ pub type Pieces { pub readonly rest: Str, oversized: Size }
 
 pub fn Pieces.new(text: Str) -> Pieces { Pieces { rest: text, oversized: 0 } }
 
-const printable = ascii_set_where(c => c is ' '..='~')
+// Lets `write` deal with whole clusters at the start of the rest, and passes over as many bytes as
+// it says.
+pub inline fn Pieces.skip(edit self, write: fn(Str) -> Size) {
+  if @oversized == 0 { @rest = @rest[write(@rest)..] }
+}
 
-// An `ascii` piece has at most `max_ascii` characters.
-pub fn Pieces.next(edit self, max_ascii: Size) -> Piece? {
-  require max_ascii > 0
-  claim if result is some(:ascii(text)) { text.size <= max_ascii }
-
+pub fn Pieces.next(edit self) -> Piece? {
   first = try @rest.get(0)
-  if printable.has(first) {
-    var size = @rest.bytes.first_items(max_ascii).skip(0, printable)
-
-    // The last character may be the start of a cluster.
-    if @rest.get(size) is some(after) and after >= 0x80 { size -= 1 }
-    if size > 0 and @oversized == 0 { return :ascii(@advance(size)) }
-  } else if first < 0x80 {
+  if first < 0x20 or first == 0x7f {
     _ = @advance(1)
     return control_piece(first)
   }
 
   if @oversized == 0 {
-    if first_standalone(@rest) is some((char, width)) {
-      _ = @advance(char.utf8_size())
-      return :glyph(:char(char, width == 2))
+    if first_common_cluster(@rest) is some((size, width)) {
+      return :glyph(glyph_of(@advance(size), width))
     }
 
     cluster = unicode.first_graphemes(@rest, 1)
@@ -74,29 +66,21 @@ fn Pieces.advance(edit self, size: Size) -> Str {
   taken
 }
 
-// The widths of common characters that never form a cluster with one another. Text that keeps to
-// these skips Unicode's segmentation, which is most of the cost of writing it.
-table standalone_width(code: Int) -> Int? {
-  0x20..=0x7e     => 1  // ASCII
-  0xa0..=0x2ff    => 1  // Latin
-  0x370..=0x482   => 1  // Greek and Cyrillic
-  0x2500..=0x25fc => 1  // Boxes, blocks and shapes
-  0x2800..=0x28ff => 1  // Braille, which charts are drawn with
-  0x3041..=0x3096 => 2  // Hiragana
-  0x30a0..=0x30ff => 2  // Katakana
-  0x4e00..=0x9fff => 2  // Han
-  0xac00..=0xd7a3 => 2  // Hangul syllables
-  else            => none
+// Returns the size and width of the first cluster, if it's plainly a flag, or a standalone
+// character with any of the accents of Latin, Greek and Cyrillic.
+inline fn first_common_cluster(text: Str) -> (Size, Int)? {
+  (code, first_size, width) = read_char(text, 0)
+  var size = first_size
+  if is_flag_letter(code) and size < text.size and is_flag_letter(read_char(text, size).0) {
+    return if is_break(text, 8) { (8, 2) } else { none }
+  }
+
+  if width == 0 { return none }
+  while text.bytes.be16(size) is some(0xcc80..=0xcdaf) { size += 2 }
+  if is_break(text, size) { (size, width) } else { none }
 }
 
-// Returns the first character and its width, if it's plainly a cluster by itself.
-inline fn first_standalone(text: Str) -> (Char, Int)? {
-  var rest = text
-  char = try rest.next_char()
-  width = try standalone_width(Int(char))
-  if rest.next_char() is some(next) and standalone_width(Int(next)) is none { return none }
-  (char, width)
-}
+fn is_flag_letter(code: Int) -> Bool { code is 0x1f1e6..=0x1f1ff }
 
 // Stands in for a character that could take over a terminal, such as an escape.
 const replacement = '\u{fffd}'
@@ -116,12 +100,15 @@ fn cluster_piece(cluster: Str, width: Int) -> Piece {
     return :glyph(:char(replacement, false))
   }
 
-  if width == 0 { return :glyph(:lone_marks(cluster)) }
+  if width == 0 { :glyph(:lone_marks(cluster)) } else { :glyph(glyph_of(cluster, width)) }
+}
+
+fn glyph_of(cluster: Str, width: Int) -> Glyph {
   if cluster.chars.first() is some(char) and char.utf8_size() == cluster.size {
-    return :glyph(:char(char, width == 2))
+    return :char(char, width == 2)
   }
 
-  :glyph(:cluster(cluster, width == 2))
+  :cluster(cluster, width == 2)
 }
 
 // Returns the size of what comes before the second character that has a width.

@@ -1,18 +1,18 @@
-fn split(text: Str, max_ascii: Size = 80) -> List<Piece> {
+fn split(text: Str) -> List<Piece> {
   var pieces = Pieces.new(text), all = List<Piece>()
-  while pieces.next(max_ascii) is some(piece) { all.push(piece) }
+  while pieces.next() is some(piece) { all.push(piece) }
   all
 }
 
 fn narrow(char: Char) -> Piece { :glyph(:char(char, false)) }
 
 expect split("") == []
-expect split("abcde", 3) == [:ascii("abc"), :ascii("de")]
-expect split("a\t\r\n") == [:ascii("a"), :tab, :carriage_return, :line_feed]
+expect split("ab") == [narrow('a'), narrow('b')]
+expect split("a\t\r\n") == [narrow('a'), :tab, :carriage_return, :line_feed]
 expect split("é日") == [narrow('é'), :glyph(:char('日', true))]
 
-test "an accent stays with its letter, even at the limit" {
-  expect split("cafe\u{301}", each(4, 80)) == [:ascii("caf"), :glyph(:cluster("e\u{301}", false))]
+test "an accent stays with its letter" {
+  expect split("fe\u{301}") == [narrow('f'), :glyph(:cluster("e\u{301}", false))]
 }
 
 test "an emoji of several characters is one wide cluster" {
@@ -22,7 +22,7 @@ test "an emoji of several characters is one wide cluster" {
 
 test "a cluster of more than two columns is split, and keeps its width" {
   expect split("क्षि!")
-    == [:glyph(:cluster("क्", false)), narrow('ष'), narrow('\u{93f}'), :ascii("!")]
+    == [:glyph(:cluster("क्", false)), narrow('ष'), narrow('\u{93f}'), narrow('!')]
   expect split("a🏽") == [narrow('a'), :glyph(:char('🏽', true))]
 }
 
@@ -41,7 +41,6 @@ test "control characters are replaced" {
 test "no piece is unsafe to print, and each is as wide as it says" (text: Text) {
   for piece in split(text) {
     (shown, width) = match piece {
-      :ascii(ascii) => ("{ascii}", ascii.size)
       :glyph(:char(char, is_wide)) => ("{char}", 1 + Int(is_wide))
       :glyph(:cluster(cluster, is_wide)) => ("{cluster}", 1 + Int(is_wide))
       :glyph(:lone_marks(marks)) => (" {marks}", 1)
@@ -53,14 +52,21 @@ test "no piece is unsafe to print, and each is as wide as it says" (text: Text) 
   }
 }
 
-test "the shortcut for common characters agrees with Unicode on each of them" {
-  set_time_limit(120s)
-  for code in 0..0x10000 {
-    width = standalone_width(code) else continue
-    char = try Char.of(u32(code))
-    expect unicode.char_width(char) == width and not char.is_unsafe_to_print()
+test "the shortcut for accents agrees with Unicode on each of them" {
+  (letter, width) = each(("e", 1), ("1", 1), ("я", 1), ("日", 2), ("가", 2), ("🚀", 2), ("❤", 1))
+  for code in 0x2ff..=0x370 {
+    text = "{letter}{try Char.of(u32(code))}"
+    expect first_common_cluster(text) == (unicode.first_graphemes(text, 1).size, width)
+    expect unicode.display_width(unicode.first_graphemes(text, 1)) == width
+  }
+}
 
-    // Of the classes that segmentation knows, these characters are in those of a, 가 and 각.
-    expect unicode.grapheme_count("a{char}{char}가{char}각{char}a") == 8
+test "the shortcut for flags agrees with Unicode on each of them" {
+  for first in 0x1f1e6..=0x1f1ff {
+    for second in 0x1f1e6..=0x1f1ff {
+      flag = "{try Char.of(u32(first))}{try Char.of(u32(second))}"
+      expect first_common_cluster(flag) == (8, 2)
+      expect unicode.grapheme_count(flag) == 1 and unicode.display_width(flag) == 2
+    }
   }
 }

@@ -6,6 +6,7 @@
 import ./cell { Cell, Kind }
 import ./clusters { Clusters }
 import ./pieces { Glyph }
+import ./standalone { put_standalone }
 import ./style { StyleBits }
 
 // A double-width character needs two columns.
@@ -97,20 +98,27 @@ pub fn Row.add_text(self, start: Size, end: Size, edit out: Text) {
   }
 }
 
-// The text has to be printable ASCII.
-pub fn Row.put_ascii(edit self, column: Size, text: [u8], style: StyleBits) {
-  require column + text.size <= @cells.size
+// Writes the standalone characters at the start of `text`, as far as they fit before `limit`.
+// Returns how many bytes they took, and the column after them.
+pub inline fn Row.put_text(
+  edit self,
+  start: Size,
+  limit: Size,
+  text: Str,
+  style: StyleBits,
+) -> (Size, Size) {
+  require start <= limit <= @cells.size
   claim @cells.size == old @cells.size
 
-  @cut_around(column, column + text.size)
-  widen(text, style, edit @cells[column..column + text.size])
-}
+  if start == limit { return (0, start) }
+  first = @cells[start]
+  (size, end) = put_standalone(text, style, edit @cells, start, limit)
+  if end > start {
+    if first.kind() == :tail { @cells[start - 1] = Cell.blank(first.style_bits()) }
+    if not @is_boundary(end) { @cells[end] = Cell.blank(@cells[end].style_bits()) }
+  }
 
-simd fn widen(text: [u8], style: StyleBits, edit cells: [Cell]) {
-  require cells.size == text.size
-  claim every cell in cells { cell.kind() == :narrow }
-
-  for i in 0..text.size { cells[i] = Cell.of_char(Char(text[i]), :narrow, style) }
+  (size, end)
 }
 
 pub fn Row.put_glyph(edit self, column: Size, glyph: Glyph, style: StyleBits) {

@@ -14,7 +14,7 @@ fn two_wide_characters() -> Row {
 test "overwriting either half of a wide character blanks the other, in its own style" {
   (column, expected) = each((0, "x 本"), (1, " x本"), (2, "日x "), (3, "日 x"))
   var row = two_wide_characters()
-  row.put_ascii(column, "x", 0)
+  _ = row.put_text(column, 4, "x", 0)
   expect row.shown() == expected
   expect row.cells.count(cell => cell.style_bits() == 7) == 3
 }

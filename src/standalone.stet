@@ -1,0 +1,267 @@
+// Most characters stand alone: two of them never form a cluster. Text that keeps to those skips
+// Unicode's segmentation, and goes straight from UTF-8 into cells.
+
+import hint
+import unicode
+import ./cell { Cell, Code }
+import ./style { StyleBits }
+
+table is_standalone(code: Int) -> Bool {
+  0x20..=0x7e       => true  // ASCII
+  0xa0..=0x2ff      => true  // Latin
+  0x370..=0x482     => true  // Greek and Cyrillic
+  0x48a..=0x590     => true  // More Cyrillic, and Armenian
+  0x5d0..=0x5ff     => true  // Hebrew letters
+  0x620..=0x64a     => true  // Arabic letters
+  0x1e00..=0x200a   => true  // Latin and Greek with more accents
+  0x2010..=0x2027   => true  // Dashes and quotes
+  0x2030..=0x205f   => true  // More punctuation
+  0x2070..=0x20cf   => true  // Superscripts and currencies
+  0x2100..=0x2bff   => true  // Arrows, boxes, blocks, Braille and other symbols
+  0x2e80..=0x3029   => true  // CJK radicals and punctuation
+  0x3030..=0x3098   => true  // Hiragana
+  0x309b..=0xa4ff   => true  // Katakana and Han
+  0xac00..=0xd7af   => true  // Hangul syllables
+  0xe000..=0xfaff   => true  // Private use, where fonts keep their icons
+  0xff00..=0xff9d   => true  // Full-width and half-width forms
+  0x1f200..=0x1f3fa => true  // Emoji, up to the skin tones
+  0x1f400..=0x1faff => true  // More emoji
+  else              => false
+}
+
+// Returns the width of a character that stands alone, or 0 for any other.
+fn exact_width(code: Int) -> Int {
+  hint.no_inline()
+  if not is_standalone(code) { return 0 }
+  unicode.char_width(Char.of(u32(code)) else panic("no surrogate stands alone"))
+}
+
+// The `exact_width` of each 16 characters, where they share one, and otherwise 0. It's quicker to
+// list the long stretches than to ask about them in every build.
+table block_width(first: Int) -> u8 {
+  0x20..=0x6f                    => 1
+  0xa0..=0x2ff or 0x370..=0x47f  => 1
+  0x490..=0x58f or 0x5d0..=0x5ff => 1
+  0x620..=0x63f                  => 1
+  0x1e00..=0x1fff                => 1
+  0x2010..=0x201f                => 1
+  0x2100..=0x230f                => 1
+  0x2400..=0x25ef                => 1
+  0x27c0..=0x2b0f                => 1
+  0x3000..=0x301f                => 2
+  0x3050..=0x308f                => 2
+  0x30a0..=0x30ff                => 2
+  0x3400..=0x9fff                => 2
+  0xac00..=0xd79f                => 2
+  0xe000..=0xf8ff                => 1
+  0xff10..=0xff5f                => 2
+  else                           => 0
+}
+
+const block_widths: List<u8> = List.filled_by(0x1000, block => block_width(block * 16))
+
+// Returns the code, size and `exact_width` of the character that starts at `at`.
+pub inline fn read_char(text: [u8], at: Size) -> (Code, Size, Int) {
+  require at < text.size
+
+  lead = Int(text[at])
+  if lead < 0x80 { return (lead, 1, Int(is_printable(u8(lead)))) }
+  second = Int(text[at + 1] & 63)
+  if lead < 0xe0 {
+    code = ((lead & 31) << 6) | second
+    return (code, 2, width_of(code))
+  }
+
+  if lead < 0xf0 {
+    code = ((lead & 15) << 12) | (second << 6) | Int(text[at + 2] & 63)
+    return (code, 3, width_of(code))
+  }
+
+  code =
+    ((lead & 7) << 18) | (second << 12) | (Int(text[at + 2] & 63) << 6) | Int(text[at + 3] & 63)
+  (code, 4, exact_width(code))
+}
+
+inline fn width_of(code: Int) -> Int {
+  require 0 <= code < 0x10000
+
+  width = block_widths[code >> 4]
+  if width != 0 { Int(width) } else { exact_width(code) }
+}
+
+inline fn is_printable(byte: u8) -> Bool { byte -% 0x20 < 0x5f }
+
+// No character whose UTF-8 starts with one of these bytes joins a standalone one before it.
+const never_joins: List<Bool> =
+  List.filled_by(256, byte => byte is 0..=0xcb | 0xce..=0xd1 | 0xe4..=0xe9 | 0xeb | 0xec)
+
+// Whether it's plain that a standalone character which ends at `at` is a whole cluster.
+pub inline fn is_break(text: [u8], at: Size) -> Bool {
+  at >= text.size or never_joins[text[at]] or read_char(text, at).2 != 0
+}
+
+// Puts the standalone characters at the start of `text` in the cells from `start`, as far as they
+// fit before `limit`. Returns how many bytes they took, and the column after them.
+pub inline fn put_standalone(
+  text: [u8],
+  style: StyleBits,
+  edit cells: [Cell],
+  start: Size,
+  limit: Size,
+) -> (Size, Size) {
+  require start <= limit <= cells.size
+
+  var at: Size = 0, column = start
+  while at < text.size and column < limit {
+    lead = text[at]
+    has_room = column + 8 <= cells.size
+    if lead < 0x80 and has_room {
+      // Whole blocks take a branch of their own, so that the next needn't wait for this one's
+      // count.
+      if at + 8 < text.size
+          and column + 8 <= limit
+          and count_printable(text.load_le64(at)) == 8
+          and text[at + 8] < 0x80 {
+        put_eight(edit cells, column, ascii_codes(text.load_le64(at)), style)
+        at += 8
+        column += 8
+        continue
+      }
+
+      bytes = eight_bytes(text, at)
+      var count = min(count_printable(bytes), limit - column)
+      if not is_break(text, at + count) { count -= 1 }
+      if count <= 0 { break }
+      put_some(edit cells, column, count, ascii_codes(bytes), style)
+      at += count
+      column += count
+      continue
+    }
+
+    if lead == 0xe2 and has_room and at + 24 <= text.size {
+      codes = eight_symbols(text[at..at + 24])
+      drawn = count_drawing(codes)
+      if drawn == 8 and column + 8 <= limit and is_break(text, at + 24) {
+        put_eight(edit cells, column, codes, style)
+        at += 24
+        column += 8
+        continue
+      }
+
+      var count = min(drawn, limit - column)
+      if not is_break(text, at + 3 * count) { count -= 1 }
+      if count > 0 {
+        put_some(edit cells, column, count, codes, style)
+        at += 3 * count
+        column += count
+        continue
+      }
+    }
+
+    (code, size, width) = read_char(text, at)
+    if width == 0 or column + width > limit or not is_break(text, at + size) { break }
+    if width == 1 {
+      cells[column] = Cell.of_code(code, :narrow, style)
+    } else {
+      cells[column] = Cell.of_code(code, :wide, style)
+      cells[column + 1] = cells[column].tail()
+    }
+
+    at += size
+    column += width
+  }
+
+  (at, column)
+}
+
+// Returns the bytes from `at`, with zeros for those past the end.
+inline fn eight_bytes(text: [u8], at: Size) -> u64 {
+  require at < text.size
+
+  if text.size < 8 { return text[at..].load_le64_padded() }
+  first = min(at, text.size - 8)
+  text.load_le64(first) >> (8 * (at - first))
+}
+
+const ones: u64 = 0x0101_0101_0101_0101
+
+// Counts the printable ASCII characters at the start of eight bytes. A carry or a borrow only
+// reaches the bytes after one that isn't printable.
+inline fn count_printable(bytes: u64) -> Int {
+  (((bytes -% (0x20 * ones)) | (bytes +% ones) | bytes) & (0x80 * ones)).trailing_zeros() / 8
+}
+
+// Where each byte of eight words comes from, in two overlapping halves of 24 bytes.
+const symbol_bytes: [u8; 32] = [
+  0, 1, 2, 2, 3, 4, 5, 5, 6, 7, 8, 8, 9, 10, 11, 11,
+  20, 21, 22, 22, 23, 24, 25, 25, 26, 27, 28, 28, 29, 30, 31, 31,
+]
+
+// Decodes eight characters, on the guess that each takes three bytes. The first for which that's
+// wrong gets a code above 0xffff.
+inline fn eight_symbols(text: [u8]) -> [u32; 8] {
+  require text.size == 24
+
+  var bytes = [u8(0); 32], spread = [u8(0); 32], codes = [u32(0); 8]
+  for k in 0..16 { bytes[k] = text[k] }
+  for k in 0..16 { bytes[16 + k] = text[8 + k] }
+  for k in 0..32 { spread[k] = bytes[symbol_bytes[k]] }
+  for k in 0..8 {
+    word = spread.load_le32(4 * k)
+    codes[k] = (((word & 0xff) ^ 0xe0) << 12) | ((word >> 2) & 0xfc0) | ((word >> 16) & 63)
+  }
+
+  codes
+}
+
+// Counts the boxes, blocks and Braille patterns at the start.
+inline fn count_drawing(codes: [u32; 8]) -> Int {
+  var others: u32 = 0x100
+  for k in 0..8 {
+    is_drawing = (codes[k] -% 0x2500 < 0xf0) | (codes[k] -% 0x2800 < 0x100)
+    others |= if is_drawing { 0 } else { u32(1) << k }
+  }
+
+  others.trailing_zeros()
+}
+
+inline fn ascii_codes(word: u64) -> [u32; 8] {
+  bytes = word.le_bytes()
+  var codes = [u32(0); 8]
+  for k in 0..8 { codes[k] = u32(bytes[k]) }
+  codes
+}
+
+inline fn put_eight(edit cells: [Cell], column: Size, codes: [u32; 8], style: StyleBits) {
+  require column + 8 <= cells.size
+
+  var words = [u64(0); 8]
+  for k in 0..8 {
+    words[k] = Cell.of_code(Int(codes[k] & 0xffff), :narrow, style).word
+  }
+
+  for k in 0..8 { cells[column + k] = Cell { word: words[k] } }
+}
+
+// Sets up to eight cells, with no branch on how many.
+inline fn put_some(
+  edit cells: [Cell],
+  column: Size,
+  count: Size,
+  codes: [u32; 8],
+  style: StyleBits,
+) {
+  require column + 8 <= cells.size
+
+  var words = [u64(0); 8]
+  for k in 0..8 { words[k] = cells[column + k].word }
+  for k in 0..8 {
+    words[k] = if k < count {
+      Cell.of_code(Int(codes[k] & 0xffff), :narrow, style).word
+    } else {
+      words[k]
+    }
+  }
+
+  for k in 0..8 { cells[column + k] = Cell { word: words[k] } }
+}
