@@ -67,6 +67,9 @@ pub fn Cell.is_cluster(self) -> Bool { (@word & cluster_tag) != 0 }
 
 pub fn Cell.is_space(self) -> Bool { @code() == ' ' and not @is_cluster() and @kind() != :tail }
 
+// Whether the cell is a narrow ASCII character, which is then the word's lowest byte.
+pub fn Cell.is_ascii(self) -> Bool { (@word & 0xff_ff80) == 0 }
+
 pub fn Cell.style_bits(self) -> StyleBits { @word >> style_shift }
 
 pub fn Cell.style(self) -> Style { unpack(@style_bits()) }

@@ -3,6 +3,7 @@
 // Each row has its own table of clusters. So a row can move without renumbering anything, and
 // clearing it frees its clusters, but a tagged word only has a meaning beside its own row.
 
+import masks
 import ./cell { Cell, Kind }
 import ./clusters { Clusters }
 import ./pieces { Glyph }
@@ -88,14 +89,59 @@ pub fn Row.fitting_end(self, start: Size, room: Size) -> Size {
 }
 
 // Appends the text of the columns from `start` up to `end`.
-pub fn Row.add_text(self, start: Size, end: Size, edit out: Text) {
-  for cell in @cells[start..end] {
+pub simd fn Row.add_text(self, start: Size, end: Size, edit out: Text) {
+  require start <= end <= @cells.size
+
+  var at = start
+  while at < end {
+    cell = @cells[at]
+    if cell.is_ascii() and at + block_size <= @cells.size {
+      at += add_ascii(@cells[at..at + block_size], end - at, edit out)
+      continue
+    }
+
     if cell.is_cluster() {
       out.add(@clusters.at(cell.code()))
     } else if cell.kind() != :tail {
       out.push_char(Char.of(u32(cell.code())) else panic("an untagged cell is made from a Char"))
     }
+
+    at += 1
   }
+}
+
+// Appends the ASCII at the start of a block, up to `limit` characters, and returns how many. It
+// appends the whole block and takes back the rest, which needs no branch on the count.
+inline fn add_ascii(block: [Cell], limit: Size, edit out: Text) -> Size {
+  require block.size == block_size
+
+  var words = [u64(0); block_size], bytes: [Ascii; block_size] = [0; block_size]
+  for k in 0..block_size { words[k] = block[k].word }
+  for k in 0..block_size { bytes[k] = u8.wrap(words[k]) & 0x7f }
+  others = masks.bitmask_x16(k => not Cell { word: words[k] }.is_ascii())
+  (size, count) = (out.size, min(others.trailing_zeros(), limit))
+  out.add(bytes[..].as_str())
+  out.truncate(size + count)
+  count
+}
+
+// Returns where the cells from `start` stop having its style, or `end` if that comes first.
+pub simd fn Row.style_end(self, start: Size, end: Size) -> Size {
+  require start < end <= @cells.size
+  claim start < result <= end
+
+  style = @cells[start].style_bits()
+  var at = start + 1
+  while at < end and at + block_size <= @cells.size {
+    var words = [u64(0); block_size]
+    for k in 0..block_size { words[k] = @cells[at + k].word }
+    others = masks.bitmask_x16(k => Cell { word: words[k] }.style_bits() != style)
+    if others != 0 { return min(at + others.trailing_zeros(), end) }
+    at += block_size
+  }
+
+  while at < end and @cells[at].style_bits() == style { at += 1 }
+  min(at, end)
 }
 
 // Writes the standalone characters at the start of `text`, as far as they fit before `limit`.

@@ -29,8 +29,7 @@ pub fn Run.each_span<E>(self, visit: fn(Run, Style) fails E) fails E {
     decreases @end - start
 
     first = @source.cells[start]
-    var end = start + 1
-    while end < @end and @source.cells[end].style_bits() == first.style_bits() { end += 1 }
+    end = @source.style_end(start, @end)
     visit(Run { row: @row, start, end, source: @source }, first.style())
     start = end
   }
