@@ -23,7 +23,8 @@ pub table Kind | bits: u64 {
   gap          | 3 << 22
 }
 
-pub data Cell { word: u64 }
+// Vector code stores a number in one instruction, where it would store a record lane by lane.
+pub type Cell = distinct u64
 
 pub fn Cell.of_char(char: Char, kind: Kind, style: StyleBits) -> Cell {
   claim not result.is_cluster() and result.code() == Int(char)
@@ -37,14 +38,14 @@ pub fn Cell.of_code(code: Code, kind: Kind, style: StyleBits) -> Cell {
   claim not result.is_cluster() and result.code() == code
   claim result.kind() == kind and result.style_bits() == style
 
-  Cell { word: (style << style_shift) | kind.bits | u64(code) }
+  Cell((style << style_shift) | kind.bits | u64(code))
 }
 
 pub fn Cell.of_cluster(index: Code, kind: Kind, style: StyleBits) -> Cell {
   claim result.is_cluster() and result.code() == index
   claim result.kind() == kind and result.style_bits() == style
 
-  Cell { word: (style << style_shift) | kind.bits | cluster_tag | u64(index) }
+  Cell((style << style_shift) | kind.bits | cluster_tag | u64(index))
 }
 
 pub fn Cell.blank(style: StyleBits) -> Cell { Cell.of_char(' ', :narrow, style) }
@@ -52,10 +53,10 @@ pub fn Cell.blank(style: StyleBits) -> Cell { Cell.of_char(' ', :narrow, style) 
 // Returns the cell that follows this one if it's wide.
 pub fn Cell.tail(self) -> Cell { Cell.of_char(' ', :tail, @style_bits()) }
 
-pub fn Cell.code(self) -> Code { Int(@word & code_field) }
+pub fn Cell.code(self) -> Code { Int(u64(self) & code_field) }
 
 pub fn Cell.kind(self) -> Kind {
-  match (@word & kind_field) >> 22 {
+  match (u64(self) & kind_field) >> 22 {
     0 => :narrow
     1 => :wide
     2 => :tail
@@ -63,14 +64,14 @@ pub fn Cell.kind(self) -> Kind {
   }
 }
 
-pub fn Cell.is_cluster(self) -> Bool { (@word & cluster_tag) != 0 }
+pub fn Cell.is_cluster(self) -> Bool { (u64(self) & cluster_tag) != 0 }
 
 pub fn Cell.is_space(self) -> Bool { @code() == ' ' and not @is_cluster() and @kind() != :tail }
 
 // Whether the cell is a narrow ASCII character, which is then the word's lowest byte.
-pub fn Cell.is_ascii(self) -> Bool { (@word & 0xff_ff80) == 0 }
+pub fn Cell.is_ascii(self) -> Bool { (u64(self) & 0xff_ff80) == 0 }
 
-pub fn Cell.style_bits(self) -> StyleBits { @word >> style_shift }
+pub fn Cell.style_bits(self) -> StyleBits { u64(self) >> style_shift }
 
 pub fn Cell.style(self) -> Style { unpack(@style_bits()) }
 
@@ -79,7 +80,7 @@ pub fn Cell.style(self) -> Style { unpack(@style_bits()) }
 pub fn Cell.doubt(self, other: Cell) -> u64 {
   claim (result == 0) == (self == other and not @is_cluster())
 
-  (@word ^ other.word) | (@word & cluster_tag)
+  (u64(self) ^ u64(other)) | (u64(self) & cluster_tag)
 }
 
 // Takes the bits that `mask` has from `style`, and keeps the rest.
@@ -87,7 +88,7 @@ pub fn Cell.restyled(self, style: StyleBits, mask: StyleBits) -> Cell {
   claim result.has_text_of(self)
   claim result.style_bits() == (@style_bits() & ~mask) | (style & mask)
 
-  Cell { word: (@word & ~(mask << style_shift)) | ((style & mask) << style_shift) }
+  Cell((u64(self) & ~(mask << style_shift)) | ((style & mask) << style_shift))
 }
 
 pub spec fn Cell.has_text_of(self, other: Cell) -> Bool {

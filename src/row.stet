@@ -115,10 +115,9 @@ pub simd fn Row.add_text(self, start: Size, end: Size, edit out: Text) {
 inline fn add_ascii(block: [Cell], limit: Size, edit out: Text) -> Size {
   require block.size == block_size
 
-  var words = [u64(0); block_size], bytes: [Ascii; block_size] = [0; block_size]
-  for k in 0..block_size { words[k] = block[k].word }
-  for k in 0..block_size { bytes[k] = u8.wrap(words[k]) & 0x7f }
-  others = masks.bitmask_x16(k => not Cell { word: words[k] }.is_ascii())
+  var bytes: [Ascii; block_size] = [0; block_size]
+  for k in 0..block_size { bytes[k] = u8.wrap(u64(block[k])) & 0x7f }
+  others = masks.bitmask_x16(k => not block[k].is_ascii())
   (size, count) = (out.size, min(others.trailing_zeros(), limit))
   out.add(bytes[..].as_str())
   out.truncate(size + count)
@@ -133,9 +132,7 @@ pub simd fn Row.style_end(self, start: Size, end: Size) -> Size {
   style = @cells[start].style_bits()
   var at = start + 1
   while at < end and at + block_size <= @cells.size {
-    var words = [u64(0); block_size]
-    for k in 0..block_size { words[k] = @cells[at + k].word }
-    others = masks.bitmask_x16(k => Cell { word: words[k] }.style_bits() != style)
+    others = masks.bitmask_x16(k => @cells[at + k].style_bits() != style)
     if others != 0 { return min(at + others.trailing_zeros(), end) }
     at += block_size
   }
@@ -323,7 +320,7 @@ pub fn Row.repaint(edit self, source: Row, start: Size, end: Size) {
 
 // Returns the first range of characters that differ from `before`, at `column` or to the right of
 // it. Whether the row wraps counts as a part of its last character.
-pub fn Row.next_change(self, before: Row, column: Size) -> (Size, Size)? {
+pub simd fn Row.next_change(self, before: Row, column: Size) -> (Size, Size)? {
   require before.cells.size == @cells.size, column <= @cells.size
   claim if result is some((start, end)) {
     start < end and @is_boundary(start) and @is_boundary(end)
@@ -349,14 +346,18 @@ pub fn Row.next_change(self, before: Row, column: Size) -> (Size, Size)? {
 
   if start == width { return none }
   var end = start + 1
-  while end < width and (end >= limit or not @has_same_cell(before, end) or not @is_boundary(end)) {
+  while end < width {
+    decreases width - end
+
+    end += count_certainly_different(@cells[end..], before.cells[end..])
+    if end == width or end < limit and @has_same_cell(before, end) and @is_boundary(end) { break }
     end += 1
   }
 
   @whole_characters(start, end)
 }
 
-fn Row.has_same_cell(self, other: Row, column: Size) -> Bool {
+inline fn Row.has_same_cell(self, other: Row, column: Size) -> Bool {
   claim result == other.matches_at(self, column)
 
   (mine, theirs) = (@cells[column], other.cells[column])
@@ -369,20 +370,36 @@ fn Row.has_same_cell(self, other: Row, column: Size) -> Bool {
 const block_size = 16
 
 // Counts the cells at the start whose words show that they're the same in both.
-simd fn count_certainly_same(a: [Cell], b: [Cell]) -> Size {
+inline fn count_certainly_same(a: [Cell], b: [Cell]) -> Size {
   require a.size == b.size
   claim result <= a.size
   claim every i in 0..result { a[i] == b[i] and not a[i].is_cluster() }
 
+  count_until(a, b, (x, y) => x.doubt(y) != 0)
+}
+
+// Counts the cells at the start whose words show that they differ.
+inline fn count_certainly_different(a: [Cell], b: [Cell]) -> Size {
+  require a.size == b.size
+  claim result <= a.size
+
+  count_until(a, b, (x, y) => (x == y) | x.is_cluster())
+}
+
+// Returns where the first pair of cells passes a test, or their number if none does.
+inline fn count_until(a: [Cell], b: [Cell], stops: pure fn(Cell, Cell) -> Bool) -> Size {
+  require a.size == b.size
+
   var at: Size = 0
   while at + block_size <= a.size {
-    var doubt: u64 = 0
-    for k in 0..block_size { doubt |= a[at + k].doubt(b[at + k]) }
-    if doubt != 0 { break }
+    invariant every i in 0..at { not stops(a[i], b[i]) }
+
+    found = masks.bitmask_x16(k => stops(a[at + k], b[at + k]))
+    if found != 0 { return at + found.trailing_zeros() }
     at += block_size
   }
 
-  while at < a.size and a[at].doubt(b[at]) == 0 { at += 1 }
+  while at < a.size and not stops(a[at], b[at]) { at += 1 }
   at
 }
 
@@ -418,17 +435,29 @@ fn Row.make_room_for_clusters(edit self, count: Size) {
 }
 
 // Points the tagged cells, which refer to `source`, at copies of their clusters in `target`.
-fn move_clusters(edit cells: [Cell], source: Clusters, edit target: Clusters) {
+simd fn move_clusters(edit cells: [Cell], source: Clusters, edit target: Clusters) {
   claim target.extends(old target)
   claim every i in 0..cells.size { is_moved(cells[i], target, (old cells)[i], source) }
 
-  for at in 0..cells.size {
-    cell = cells[at]
-    if cell.is_cluster() {
-      cells[at] =
-        Cell.of_cluster(target.add(source.at(cell.code())), cell.kind(), cell.style_bits())
-    }
+  var at: Size = 0
+  while at < cells.size {
+    invariant target.extends(old target)
+    invariant every i in 0..at { is_moved(cells[i], target, (old cells)[i], source) }
+    invariant every i in at..cells.size { cells[i] == (old cells)[i] }
+
+    at += count_untagged(cells[at..])
+    cell = cells.get(at) else return
+    cells[at] = Cell.of_cluster(target.add(source.at(cell.code())), cell.kind(), cell.style_bits())
+    at += 1
   }
+}
+
+inline fn count_untagged(cells: [Cell]) -> Size {
+  claim result <= cells.size
+  claim every i in 0..result { not cells[i].is_cluster() }
+  claim if result < cells.size { cells[result].is_cluster() }
+
+  count_until(cells, cells, (cell, _) => cell.is_cluster())
 }
 
 spec fn is_moved(cell: Cell, target: Clusters, original: Cell, source: Clusters) -> Bool {

@@ -235,12 +235,9 @@ inline fn ascii_codes(word: u64) -> [u32; 8] {
 inline fn put_eight(edit cells: [Cell], column: Size, codes: [u32; 8], style: StyleBits) {
   require column + 8 <= cells.size
 
-  var words = [u64(0); 8]
   for k in 0..8 {
-    words[k] = Cell.of_code(Int(codes[k] & 0xffff), :narrow, style).word
+    cells[column + k] = Cell.of_code(Int(codes[k] & 0xffff), :narrow, style)
   }
-
-  for k in 0..8 { cells[column + k] = Cell { word: words[k] } }
 }
 
 // Sets up to eight cells, with no branch on how many.
@@ -253,15 +250,15 @@ inline fn put_some(
 ) {
   require column + 8 <= cells.size
 
-  var words = [u64(0); 8]
-  for k in 0..8 { words[k] = cells[column + k].word }
+  var block = [Cell(0); 8]
+  for k in 0..8 { block[k] = cells[column + k] }
   for k in 0..8 {
-    words[k] = if k < count {
-      Cell.of_code(Int(codes[k] & 0xffff), :narrow, style).word
+    block[k] = if k < count {
+      Cell.of_code(Int(codes[k] & 0xffff), :narrow, style)
     } else {
-      words[k]
+      block[k]
     }
   }
 
-  for k in 0..8 { cells[column + k] = Cell { word: words[k] } }
+  for k in 0..8 { cells[column + k] = block[k] }
 }
