@@ -5,6 +5,7 @@
 
 pub module
 
+import hint
 import ./src/geometry { visible_part }
 import ./src/pieces { Pieces }
 import ./src/rewrap
@@ -110,7 +111,7 @@ pub inline fn Screen.write(edit self, text: Str, style: Style = Style {}) {
   @write_packed(text, styles.pack(style))
 }
 
-simd fn Screen.write_packed(edit self, text: Str, bits: StyleBits) {
+fn Screen.write_packed(edit self, text: Str, bits: StyleBits) {
   var pieces = Pieces.new(text)
   loop {
     pieces.skip(rest => {
@@ -141,17 +142,27 @@ simd fn Screen.write_packed(edit self, text: Str, bits: StyleBits) {
 pub inline fn Screen.write_in(edit self, area: Rect, text: Str, style: Style = Style {}) -> Str {
   from text
 
-  @write_packed_in(area, text, styles.pack(style))
-}
-
-simd fn Screen.write_packed_in(edit self, area: Rect, text: Str, bits: StyleBits) -> Str {
-  from text
-
   (left, right) = visible_part(area.column, area.width, @width) else return text
   (top, bottom) = visible_part(area.row, area.height, @height) else return text
+  bits = styles.pack(style)
+
+  // Most labels are done after this.
+  (size, column) = @ring[@slot(top)].put_text(left, right, text, bits)
+  if size == text.size { return text[text.size..] }
+  visible = Rect { column: left, row: top, width: right - left, height: bottom - top }
+  @go_on_writing_in(visible, column, text[size..], bits)
+}
+
+// `area` has to be on the screen. The text starts at `column` of its first row.
+fn Screen.go_on_writing_in(edit self, area: Rect, column: Size, text: Str, bits: StyleBits) -> Str {
+  from text
+
+  hint.no_inline()
   var pieces = Pieces.new(text)
-  for row in top..bottom {
-    fill_row(edit @ring[@slot(row)], left, right, edit pieces, bits)
+  (left, right) = (area.column, area.column + area.width)
+  for row in area.row..area.row + area.height {
+    start = if row == area.row { column } else { left }
+    fill_row(edit @ring[@slot(row)], left, start, right, edit pieces, bits)
     if pieces.rest.is_empty() { break }
   }
 
@@ -159,10 +170,17 @@ simd fn Screen.write_packed_in(edit self, area: Rect, text: Str, bits: StyleBits
 }
 
 // Takes pieces up to the end of a line, or until the next one doesn't fit.
-inline fn fill_row(edit row: Row, left: Size, right: Size, edit pieces: Pieces, style: StyleBits) {
+fn fill_row(
+  edit row: Row,
+  left: Size,
+  start: Size,
+  right: Size,
+  edit pieces: Pieces,
+  style: StyleBits,
+) {
   claim row.cells.size == old row.cells.size
 
-  var column = left
+  var column = start
   loop {
     pieces.skip(rest => {
       (size, end) = row.put_text(column, right, rest, style)

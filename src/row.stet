@@ -143,7 +143,7 @@ pub simd fn Row.style_end(self, start: Size, end: Size) -> Size {
 
 // Writes the standalone characters at the start of `text`, as far as they fit before `limit`.
 // Returns how many bytes they took, and the column after them.
-pub inline fn Row.put_text(
+pub simd fn Row.put_text(
   edit self,
   start: Size,
   limit: Size,
