@@ -117,3 +117,7 @@ pub proof fn a_mask_changes_just_its_parts(cell: Cell, style: Style, mask: Mask)
   prove background_bits(after)
     == background_bits(if mask.background { pack(style) } else { before })
 }
+
+pub spec fn are_halves(left: Cell, right: Cell) -> Bool {
+  left.kind() == :wide and right.kind() == :tail and left.style_bits() == right.style_bits()
+}

@@ -4,7 +4,7 @@
 // clearing it frees its clusters, but a tagged word only has a meaning beside its own row.
 
 import masks
-import ./cell { Cell, Kind }
+import ./cell { Cell, Kind, are_halves }
 import ./clusters { Clusters }
 import ./pieces { Glyph }
 import ./standalone { put_standalone }
@@ -32,10 +32,6 @@ pub spec fn has_no_halves(cells: [Cell]) -> Bool {
     (if cells[i].kind() == :wide { i + 1 < cells.size and are_halves(cells[i], cells[i + 1]) })
       and (if cells[i].kind() == :tail { i > 0 and are_halves(cells[i - 1], cells[i]) })
   }
-}
-
-spec fn are_halves(left: Cell, right: Cell) -> Bool {
-  left.kind() == :wide and right.kind() == :tail and left.style_bits() == right.style_bits()
 }
 
 // Whether two cells, each read with its own table, have the same text, kind and style.
@@ -128,10 +124,13 @@ inline fn add_ascii(block: [Cell], limit: Size, edit out: Text) -> Size {
 pub simd fn Row.style_end(self, start: Size, end: Size) -> Size {
   require start < end <= @cells.size
   claim start < result <= end
+  claim result == end or @is_boundary(result)
 
   style = @cells[start].style_bits()
   var at = start + 1
   while at < end and at + block_size <= @cells.size {
+    invariant start < at <= @cells.size and @cells[at - 1].style_bits() == style
+
     others = masks.bitmask_x16(k => @cells[at + k].style_bits() != style)
     if others != 0 { return min(at + others.trailing_zeros(), end) }
     at += block_size
@@ -158,7 +157,9 @@ pub simd fn Row.put_text(
   (size, end) = put_standalone(text, style, edit @cells, start, limit)
   if end > start {
     if first.kind() == :tail { @cells[start - 1] = Cell.blank(first.style_bits()) }
-    if not @is_boundary(end) { @cells[end] = Cell.blank(@cells[end].style_bits()) }
+    if end < @cells.size and @cells[end].kind() == :tail {
+      @cells[end] = Cell.blank(@cells[end].style_bits())
+    }
   }
 
   (size, end)

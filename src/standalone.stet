@@ -3,8 +3,10 @@
 
 import hint
 import unicode
-import ./cell { Cell, Code }
+import ./cell { Cell, Code, are_halves }
 import ./style { StyleBits }
+
+type Columns = u8 where it <= 2
 
 table is_standalone(code: Int) -> Bool {
   0x20..=0x7e       => true  // ASCII
@@ -30,15 +32,15 @@ table is_standalone(code: Int) -> Bool {
 }
 
 // Returns the width of a character that stands alone, or 0 for any other.
-fn exact_width(code: Int) -> Int {
+fn exact_width(code: Int) -> Columns {
   hint.no_inline()
   if not is_standalone(code) { return 0 }
-  unicode.char_width(Char.of(u32(code)) else panic("no surrogate stands alone"))
+  u8(unicode.char_width(Char.of(u32(code)) else panic("no surrogate stands alone")))
 }
 
 // The `exact_width` of each 16 characters, where they share one, and otherwise 0. It's quicker to
 // list the long stretches than to ask about them in every build.
-table block_width(first: Int) -> u8 {
+table block_width(first: Int) -> Columns {
   0x20..=0x6f                    => 1
   0xa0..=0x2ff or 0x370..=0x47f  => 1
   0x490..=0x58f or 0x5d0..=0x5ff => 1
@@ -58,11 +60,12 @@ table block_width(first: Int) -> u8 {
   else                           => 0
 }
 
-const block_widths: List<u8> = List.filled_by(0x1000, block => block_width(block * 16))
+const block_widths: List<Columns> = List.filled_by(0x1000, block => block_width(block * 16))
 
 // Returns the code, size and `exact_width` of the character that starts at `at`.
 pub inline fn read_char(text: [u8], at: Size) -> (Code, Size, Int) {
   require at < text.size
+  claim 0 <= result.2 <= 2
 
   lead = Int(text[at])
   if lead < 0x80 { return (lead, 1, Int(is_printable(u8(lead)))) }
@@ -82,11 +85,11 @@ pub inline fn read_char(text: [u8], at: Size) -> (Code, Size, Int) {
   (code, 4, exact_width(code))
 }
 
-inline fn width_of(code: Int) -> Int {
+inline fn width_of(code: Int) -> Columns {
   require 0 <= code < 0x10000
 
   width = block_widths[code >> 4]
-  if width != 0 { Int(width) } else { exact_width(code) }
+  if width != 0 { width } else { exact_width(code) }
 }
 
 inline fn is_printable(byte: u8) -> Bool { byte -% 0x20 < 0x5f }
@@ -110,9 +113,14 @@ pub inline fn put_standalone(
   limit: Size,
 ) -> (Size, Size) {
   require start <= limit <= cells.size
+  claim start <= result.1 <= limit
+  claim is_typeset(cells, old cells, start, result.1)
 
   var at: Size = 0, column = start
   while at < text.size and column < limit {
+    invariant start <= column <= limit
+    invariant is_typeset(cells, old cells, start, column)
+
     lead = text[at]
     has_room = column + 8 <= cells.size
     if lead < 0x80 and has_room {
@@ -174,6 +182,35 @@ pub inline fn put_standalone(
   (at, column)
 }
 
+// The cells from `start` up to `end` are whole characters with no tag, and the others are as they
+// were.
+pub spec fn is_typeset(cells: [Cell], before: [Cell], start: Int, end: Int) -> Bool {
+  cells.size == before.size and every i in 0..cells.size {
+    if start <= i < end {
+      not cells[i].is_cluster()
+        and (if cells[i].kind() == :wide {
+          i + 1 < end and i + 1 < cells.size and are_halves(cells[i], cells[i + 1])
+        })
+        and (if cells[i].kind() == :tail {
+          i > start and i > 0 and are_halves(cells[i - 1], cells[i])
+        })
+    } else {
+      cells[i] == before[i]
+    }
+  }
+}
+
+// The cells from `start` up to `end` are narrow with no tag, and the others are as they were.
+spec fn is_narrow_between(cells: [Cell], before: [Cell], start: Int, end: Int) -> Bool {
+  cells.size == before.size and every i in 0..cells.size {
+    if start <= i < end {
+      not cells[i].is_cluster() and cells[i].kind() == :narrow
+    } else {
+      cells[i] == before[i]
+    }
+  }
+}
+
 // Returns the bytes from `at`, with zeros for those past the end.
 inline fn eight_bytes(text: [u8], at: Size) -> u64 {
   require at < text.size
@@ -188,6 +225,8 @@ const ones: u64 = 0x0101_0101_0101_0101
 // Counts the printable ASCII characters at the start of eight bytes. A carry or a borrow only
 // reaches the bytes after one that isn't printable.
 inline fn count_printable(bytes: u64) -> Int {
+  claim 0 <= result <= 8
+
   (((bytes -% (0x20 * ones)) | (bytes +% ones) | bytes) & (0x80 * ones)).trailing_zeros() / 8
 }
 
@@ -216,6 +255,8 @@ inline fn eight_symbols(text: [u8]) -> [u32; 8] {
 
 // Counts the boxes, blocks and Braille patterns at the start.
 inline fn count_drawing(codes: [u32; 8]) -> Int {
+  claim 0 <= result <= 8
+
   var others: u32 = 0x100
   for k in 0..8 {
     is_drawing = (codes[k] -% 0x2500 < 0xf0) | (codes[k] -% 0x2800 < 0x100)
@@ -234,6 +275,7 @@ inline fn ascii_codes(word: u64) -> [u32; 8] {
 
 inline fn put_eight(edit cells: [Cell], column: Size, codes: [u32; 8], style: StyleBits) {
   require column + 8 <= cells.size
+  claim is_narrow_between(cells, old cells, column, column + 8)
 
   for k in 0..8 {
     cells[column + k] = Cell.of_code(Int(codes[k] & 0xffff), :narrow, style)
@@ -249,6 +291,7 @@ inline fn put_some(
   style: StyleBits,
 ) {
   require column + 8 <= cells.size
+  claim is_narrow_between(cells, old cells, column, column + min(count, 8))
 
   var block = [Cell(0); 8]
   for k in 0..8 { block[k] = cells[column + k] }
