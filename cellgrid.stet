@@ -344,20 +344,18 @@ pub fn Screen.scroll_rows(edit self, top: Size, bottom: Size, count: Int, style:
 pub fn Screen.resize(edit self, width: Int, height: Int) -> Size fails BadSize {
   claim if succeeds { @has_size(width, height) } else { identical(self, old self) }
 
-  var resized = Screen.new(width, height), in_order = List<read Row>()
+  if not is_valid_size(width, height) { fail BadSize { width, height } }
+  var in_order = List<read Row>()
   for row in 0..@height { in_order.push(@ring[@slot(row)]) }
-  layout = rewrap.plan(in_order, @cursor, resized.width)
+  layout = rewrap.plan(in_order, @cursor, width)
   dropped = max(layout.needed_rows - height, 0)
   first_kept = min(dropped, layout.cursor.row)
-  for move in layout.moves {
-    edit target = resized.ring.get(move.row - first_kept) else continue
-    target.copy_from(move.column, in_order[move.source], move.start, move.end)
-    if move.wraps { target.wrap_at(move.column + move.end - move.start) }
-  }
-
-  resized.end_line_above(height)
-  resized.move_to(layout.cursor.column, layout.cursor.row - first_kept)
-  self = resized
+  var old_rows = @ring.take()
+  old_rows.rotate_left(@top)
+  ring = rewrap.carry_out(layout.moves, old_rows, first_kept, width, height)
+  self = Screen { width, height, cursor: Position { column: 0, row: 0 }, ring, top: 0 }
+  @end_line_above(height)
+  @move_to(layout.cursor.column, layout.cursor.row - first_kept)
   dropped
 }
 
@@ -395,7 +393,11 @@ pub fn Screen.apply(edit self, patch: Patch) {
   claim @has_size(patch.after.width, patch.after.height) and @cursor == patch.after.cursor
   claim @is_repaint_of(old self, patch, patch.runs.size)
 
-  if patch.is_resize { self = Screen.blank(patch.after.width, patch.after.height) }
+  if patch.is_resize {
+    @ring.clear()  // The new rows can then have the old ones' memory.
+    self = Screen.blank(patch.after.width, patch.after.height)
+  }
+
   for done, run in patch.runs {
     invariant @has_size(patch.after.width, patch.after.height)
     invariant @is_repaint_of(old self, patch, done)

@@ -1,5 +1,5 @@
-// Works out where text goes at a new width. It plans without making any rows, since a resize may
-// keep only a few of them.
+// Moves text to a new width. It plans first without making any rows, since a resize may keep only a
+// few of them.
 
 import ./geometry { Position }
 import ./row { Row, Width }
@@ -34,6 +34,44 @@ pub fn plan(rows: [read Row], cursor: Position, width: Width) -> Layout {
 
   layout.needed_rows = max(layout.needed_rows, layout.cursor.row + 1)
   layout
+}
+
+// Makes the new rows, from row `first` of the layout. Each old row is freed once its text has
+// moved, so there are never two whole screens, and the new rows get memory that's still in the
+// cache.
+pub fn carry_out(
+  moves: [Move],
+  take old_rows: List<Row>,
+  first: Size,
+  width: Width,
+  height: Size,
+) -> List<Row> {
+  claim result.size == height
+  claim every row in result { row.cells.size == width }
+
+  var rows = List<Row>(), freed: Size = 0
+  rows.reserve_exact(height)
+  old_rows.reverse()
+  for move in moves {
+    invariant rows.size <= height and every row in rows { row.cells.size == width }
+
+    if not (0 <= move.row - first < height) { continue }
+    old_rows.truncate(old_rows.size - (move.source - freed))
+    freed = move.source
+    while rows.size <= move.row - first {
+      invariant rows.size <= height and every row in rows { row.cells.size == width }
+
+      rows.push(Row.new(width))
+    }
+
+    edit target = rows[move.row - first]
+    target.copy_from(move.column, old_rows[old_rows.size - 1], move.start, move.end)
+    if move.wraps { target.wrap_at(move.column + move.end - move.start) }
+  }
+
+  old_rows.clear()
+  rows.grow_to(height, Row.new(width))
+  rows
 }
 
 // `line` is the old rows of one line, which start at row `first`. An offset counts columns from the

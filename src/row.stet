@@ -90,12 +90,28 @@ pub simd fn Row.add_text(self, start: Size, end: Size, edit out: Text) {
 
   var at = start
   while at < end {
-    cell = @cells[at]
-    if cell.is_ascii() and at + block_size <= @cells.size {
-      at += add_ascii(@cells[at..at + block_size], end - at, edit out)
-      continue
+    if @cells[at].is_ascii() and at + block_size <= @cells.size {
+      count = add_ascii(@cells[at..at + block_size], end - at, edit out)
+
+      // This is a branch so that the next block needn't wait for this one's count.
+      if count == block_size {
+        at += block_size
+        continue
+      }
+
+      at += count
+      if at == end { return }
     }
 
+    at = @add_up_to_ascii(at, end, edit out)
+  }
+}
+
+// Appends a cell's text and that of the cells after it, up to one that's ASCII. Returns its column.
+inline fn Row.add_up_to_ascii(self, start: Size, end: Size, edit out: Text) -> Size {
+  var at = start
+  loop {
+    cell = @cells[at]
     if cell.is_cluster() {
       out.add(@clusters.at(cell.code()))
     } else if cell.kind() != :tail {
@@ -103,6 +119,7 @@ pub simd fn Row.add_text(self, start: Size, end: Size, edit out: Text) {
     }
 
     at += 1
+    if at >= end or @cells[at].is_ascii() { return at }
   }
 }
 
@@ -398,6 +415,12 @@ inline fn count_until(a: [Cell], b: [Cell], stops: pure fn(Cell, Cell) -> Bool) 
     found = masks.bitmask_x16(k => stops(a[at + k], b[at + k]))
     if found != 0 { return at + found.trailing_zeros() }
     at += block_size
+  }
+
+  // The last block overlaps the one before, in which nothing stopped the count.
+  if a.size >= block_size {
+    last = a.size - block_size
+    return last + masks.bitmask_x16(k => stops(a[last + k], b[last + k])).trailing_zeros()
   }
 
   while at < a.size and not stops(a[at], b[at]) { at += 1 }
