@@ -352,7 +352,7 @@ pub fn Screen.resize(edit self, width: Int, height: Int) -> Size fails BadSize {
   first_kept = min(dropped, layout.cursor.row)
   var old_rows = @ring.take()
   old_rows.rotate_left(@top)
-  ring = rewrap.carry_out(layout.moves, old_rows, first_kept, width, height)
+  ring = rewrap.carry_out(layout.moves, edit old_rows, first_kept, width, height)
   self = Screen { width, height, cursor: Position { column: 0, row: 0 }, ring, top: 0 }
   @end_line_above(height)
   @move_to(layout.cursor.column, layout.cursor.row - first_kept)

@@ -75,10 +75,13 @@ inline fn first_common_cluster(text: Str) -> (Size, Int)? {
     return if is_break(text, 8) { (8, 2) } else { none }
   }
 
-  if width == 0 { return none }
+  if width == 0 or code == soft_hyphen { return none }
   while text.bytes.be16(size) is some(0xcc80..=0xcdaf) { size += 2 }
   if is_break(text, size) { (size, width) } else { none }
 }
+
+// Unicode counts this as a control character, which takes no accent.
+const soft_hyphen = 0xad
 
 fn is_flag_letter(code: Int) -> Bool { code is 0x1f1e6..=0x1f1ff }
 

@@ -61,6 +61,20 @@ test "the shortcut for accents agrees with Unicode on each of them" {
   }
 }
 
+test "an accent doesn't join a soft hyphen" {
+  expect split("\u{ad}\u{301}") == [narrow('\u{ad}'), :glyph(:lone_marks("\u{301}"))]
+}
+
+test "the shortcut for accents agrees with Unicode on each character that might have one" {
+  set_time_limit(120s)
+  for code in 0..0x20000 {
+    char = Char.of(u32(code)) else continue
+    text = "{char}\u{301}"
+    (size, width) = first_common_cluster(text) else continue
+    expect size == unicode.first_graphemes(text, 1).size and width == unicode.display_width(text)
+  }
+}
+
 test "the shortcut for flags agrees with Unicode on each of them" {
   for first in 0x1f1e6..=0x1f1ff {
     for second in 0x1f1e6..=0x1f1ff {

@@ -41,7 +41,7 @@ pub fn plan(rows: [read Row], cursor: Position, width: Width) -> Layout {
 // cache.
 pub fn carry_out(
   moves: [Move],
-  take old_rows: List<Row>,
+  edit old_rows: List<Row>,
   first: Size,
   width: Width,
   height: Size,
