@@ -393,6 +393,8 @@ inline fn count_certainly_same(a: [Cell], b: [Cell]) -> Size {
   claim result <= a.size
   claim every i in 0..result { a[i] == b[i] and not a[i].is_cluster() }
 
+  // Runs are often one space apart, and a mask takes longer to come than a test of one cell.
+  if a.size >= 2 and a[1].doubt(b[1]) != 0 { return Int(a[0].doubt(b[0]) == 0) }
   count_until(a, b, (x, y) => x.doubt(y) != 0)
 }
 

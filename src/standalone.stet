@@ -2,6 +2,7 @@
 // Unicode's segmentation, and goes straight from UTF-8 into cells.
 
 import hint
+import masks
 import unicode
 import ./cell { Cell, Code, are_halves }
 import ./style { StyleBits }
@@ -133,6 +134,15 @@ pub inline fn put_standalone(
         put_eight(edit cells, column, ascii_codes(text.load_le64(at)), style)
         at += 8
         column += 8
+        while at + 32 < text.size and column + 32 <= limit and is_plain_block(text[at..at + 33]) {
+          invariant start <= column <= limit
+          invariant is_typeset(cells, old cells, start, column)
+
+          put_block(edit cells, column, text[at..at + 32], style)
+          at += 32
+          column += 32
+        }
+
         continue
       }
 
@@ -271,6 +281,22 @@ inline fn ascii_codes(word: u64) -> [u32; 8] {
   var codes = [u32(0); 8]
   for k in 0..8 { codes[k] = u32(bytes[k]) }
   codes
+}
+
+// Whether 32 bytes are printable ASCII, and the byte after them can't join the last.
+inline fn is_plain_block(text: [u8]) -> Bool {
+  require text.size == 33
+
+  masks.bitmask_x32(k => not is_printable(text[k])) == 0 and text[32] < 0x80
+}
+
+inline fn put_block(edit cells: [Cell], column: Size, text: [u8], style: StyleBits) {
+  require text.size == 32, column + 32 <= cells.size
+  claim is_narrow_between(cells, old cells, column, column + 32)
+
+  for k in 0..32 {
+    cells[column + k] = Cell.of_code(Int(text[k]), :narrow, style)
+  }
 }
 
 inline fn put_eight(edit cells: [Cell], column: Size, codes: [u32; 8], style: StyleBits) {

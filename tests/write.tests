@@ -64,3 +64,10 @@ expect in_pane(5, 3, "abc") == ".....|.....|abc"
 test "a wide character stays out of a pane of one column" {
   expect in_pane(0, 1, "a日b") == "a....|.....|日b"
 }
+
+test "an accent joins its letter in any column of a long line" {
+  (letter, column) = (each("x", "─"), each(0..90))
+  text = "{letter.repeat(column + 1)}\u{301}{letter.repeat(89 - column)}"
+  screen = written(90, 1, text)
+  expect picture(screen) == "{text}|" and screen.character_at(column, 0)?.text == "{letter}\u{301}"
+}
