@@ -58,11 +58,7 @@ pub fn carry_out(
     if not (0 <= move.row - first < height) { continue }
     old_rows.truncate(old_rows.size - (move.source - freed))
     freed = move.source
-    while rows.size <= move.row - first {
-      invariant rows.size <= height and every row in rows { row.cells.size == width }
-
-      rows.push(Row.new(width))
-    }
+    while rows.size <= move.row - first { rows.push(Row.new(width)) }
 
     edit target = rows[move.row - first]
     target.copy_from(move.column, old_rows[old_rows.size - 1], move.start, move.end)

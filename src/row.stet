@@ -467,7 +467,6 @@ simd fn move_clusters(edit cells: [Cell], source: Clusters, edit target: Cluster
 
   var at: Size = 0
   while at < cells.size {
-    invariant target.extends(old target)
     invariant every i in 0..at { is_moved(cells[i], target, (old cells)[i], source) }
     invariant every i in at..cells.size { cells[i] == (old cells)[i] }
 

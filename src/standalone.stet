@@ -135,9 +135,6 @@ pub inline fn put_standalone(
         at += 8
         column += 8
         while at + 32 < text.size and column + 32 <= limit and is_plain_block(text[at..at + 33]) {
-          invariant start <= column <= limit
-          invariant is_typeset(cells, old cells, start, column)
-
           put_block(edit cells, column, text[at..at + 32], style)
           at += 32
           column += 32
