@@ -5,7 +5,6 @@
 
 pub module
 
-import hint
 import ./src/geometry { visible_part }
 import ./src/pieces { Pieces }
 import ./src/rewrap
@@ -157,7 +156,6 @@ pub inline fn Screen.write_in(edit self, area: Rect, text: Str, style: Style = S
 fn Screen.go_on_writing_in(edit self, area: Rect, column: Size, text: Str, bits: StyleBits) -> Str {
   from text
 
-  hint.no_inline()
   var pieces = Pieces.new(text)
   (left, right) = (area.column, area.column + area.width)
   for row in area.row..area.row + area.height {

@@ -69,6 +69,8 @@ fn Pieces.advance(edit self, size: Size) -> Str {
 // Returns the size and width of the first cluster, if it's plainly a flag, or a standalone
 // character with any of the accents of Latin, Greek and Cyrillic.
 inline fn first_common_cluster(text: Str) -> (Size, Int)? {
+  require not text.is_empty()
+
   (code, first_size, width) = read_char(text, 0)
   var size = first_size
   if is_flag_letter(code) and size < text.size and is_flag_letter(read_char(text, size).0) {

@@ -1,7 +1,6 @@
 // Most characters stand alone: two of them never form a cluster. Text that keeps to those skips
 // Unicode's segmentation, and goes straight from UTF-8 into cells.
 
-import hint
 import masks
 import unicode
 import ./cell { Cell, Code, are_halves }
@@ -34,7 +33,6 @@ table is_standalone(code: Int) -> Bool {
 
 // Returns the width of a character that stands alone, or 0 for any other.
 fn exact_width(code: Int) -> Columns {
-  hint.no_inline()
   if not is_standalone(code) { return 0 }
   u8(unicode.char_width(Char.of(u32(code)) else panic("no surrogate stands alone")))
 }
