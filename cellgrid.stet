@@ -5,6 +5,7 @@
 
 pub module
 
+import cost
 import ./src/geometry { visible_part }
 import ./src/pieces { Pieces }
 import ./src/rewrap
@@ -375,9 +376,15 @@ pub fn diff(before: Screen, after: Screen) -> Patch {
   claim result.is_resize == not before.has_size(after.width, after.height)
   claim covers_changes(result.runs, before, after, Position { column: 0, row: after.height })
 
+  // An unchanged row has no run, and only runs take memory. The 80 bytes are what Stet's model of
+  // memory charges for an empty list.
+  claim every run in result.runs { has_a_change(run, before, after) }
+  claim cost.memory() <= 256 * result.runs.size + 80
+
   var found = List<Run>(), search = Position { column: 0, row: 0 }
   while next_change(before, after, edit search) is some(run) {
     invariant covers_changes(found, before, after, search)
+    invariant every earlier in found { has_a_change(earlier, before, after) }
 
     found.push(run)
   }
@@ -423,6 +430,7 @@ fn next_change(before: Screen, after: Screen, edit search: Position) -> Run? {
   from after
   claim never allocates
   claim if result is some(run) { after.is_source_of(run) } else { search.row >= after.height }
+  claim if result is some(run) { has_a_change(run, before, after) }
   claim every row in 0..after.height {
     every column in 0..after.width {
       if is_passed(column, row, search) and not is_passed(column, row, old search) {
@@ -468,6 +476,10 @@ pub spec fn Screen.agrees_at(self, other: Screen, column: Int, row: Int) -> Bool
 
 spec fn Screen.is_source_of(self, run: Run) -> Bool {
   run.row < @height and runs.is_from(run, @ring[@slot(run.row)])
+}
+
+spec fn has_a_change(run: Run, before: Screen, after: Screen) -> Bool {
+  any column in run.start..run.end { not before.agrees_at(after, column, run.row) }
 }
 
 // Each cell that the search has passed is either unchanged or in a run.

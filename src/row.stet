@@ -345,6 +345,10 @@ pub simd fn Row.next_change(self, before: Row, column: Size) -> (Size, Size)? {
   }
 
   claim if result is some((_, end)) { column < end }
+  claim if result is some((start, end)) {
+    any i in start..end { not before.agrees_at(self, i) }
+  }
+
   claim every i in column..(if result is some((start, _)) { start } else { @cells.size }) {
     before.agrees_at(self, i)
   }
@@ -372,6 +376,7 @@ pub simd fn Row.next_change(self, before: Row, column: Size) -> (Size, Size)? {
     end += 1
   }
 
+  prove not before.agrees_at(self, if start < limit { start } else { width - 1 })
   @whole_characters(start, end)
 }
 
