@@ -7,7 +7,7 @@ import masks
 import ./cell { Cell, Kind, are_halves }
 import ./clusters { Clusters }
 import ./pieces { Glyph }
-import ./standalone { put_standalone }
+import ./standalone { cells_of, put_standalone, standalone_width }
 import ./style { StyleBits }
 
 // A double-width character needs two columns.
@@ -50,6 +50,19 @@ spec fn Row.matches_at(self, other: Row, column: Int) -> Bool {
 // Whether a row wraps counts as a part of its last cell.
 pub spec fn Row.agrees_at(self, other: Row, column: Int) -> Bool {
   @matches_at(other, column) and (column + 1 < @cells.size or @wraps == other.wraps)
+}
+
+// The cells outside a range are as they were, except that one becomes a space in its own style if
+// it was half of a character that reached into the range.
+pub spec fn Row.is_kept_outside(self, before: Row, start: Int, end: Int) -> Bool {
+  @cells.size == before.cells.size and every i, cell in before.cells {
+    start <= i < end
+      or if is_covered(cell.kind(), i, start, end) {
+        @cells[i] == Cell.blank(cell.style_bits())
+      } else {
+        @matches_at(before, i)
+      }
+  }
 }
 
 pub fn Row.new(width: Width) -> Row {
@@ -168,6 +181,13 @@ pub simd fn Row.put_text(
 ) -> (Size, Size) {
   require start <= limit <= @cells.size
   claim @cells.size == old @cells.size
+  claim result.0 <= text.size and start <= result.1 <= limit
+  claim text.is_boundary(result.0)
+
+  spec taken = utf8_chars(text.bytes[..result.0])
+  claim every code in taken { standalone_width(code) > 0 }
+  claim @cells[start..result.1] == cells_of(taken, style)
+  claim @is_kept_outside(old self, start, result.1)
 
   if start == limit { return (0, start) }
   first = @cells[start]

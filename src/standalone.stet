@@ -6,6 +6,8 @@ import unicode
 import ./cell { Cell, Code, are_halves }
 import ./style { StyleBits }
 
+part proofs/standalone
+
 type Columns = u8 where it <= 2
 
 table is_standalone(code: Int) -> Bool {
@@ -33,6 +35,9 @@ table is_standalone(code: Int) -> Bool {
 
 // Returns the width of a character that stands alone, or 0 for any other.
 fn exact_width(code: Int) -> Columns {
+  claim never panics
+  claim terminates
+
   if not is_standalone(code) { return 0 }
   u8(unicode.char_width(Char.of(u32(code)) else panic("no surrogate stands alone")))
 }
@@ -61,10 +66,27 @@ table block_width(first: Int) -> Columns {
 
 const block_widths: List<Columns> = List.filled_by(0x1000, block => block_width(block * 16))
 
+// The width that the fast code gives a character. A test shows that it's always `exact_width`.
+pub spec fn standalone_width(code: Int) -> Int {
+  if 0x80 <= code <= 0x10ffff {
+    if block_width(code) != 0 { block_width(code) } else { exact_width(code) }
+  } else {
+    Int(0x20 <= code <= 0x7e)
+  }
+}
+
+// The character that starts at a byte of the text, or -1 if none does.
+pub spec fn code_at(text: [u8], at: Int) -> Int {
+  if 0 <= at < text.size and utf8_whole(text, at) { utf8_point(text, at) } else { -1 }
+}
+
 // Returns the code, size and `exact_width` of the character that starts at `at`.
 pub inline fn read_char(text: [u8], at: Size) -> (Code, Size, Int) {
   require at < text.size
   claim 0 <= result.2 <= 2
+  claim result.1 == utf8_width(text[at])
+  claim if utf8_whole(text, at) { result.0 == code_at(text, at) }
+  claim if utf8_whole(text, at) { result.2 == standalone_width(result.0) }
 
   lead = Int(text[at])
   if lead < 0x80 { return (lead, 1, Int(is_printable(u8(lead)))) }
@@ -86,7 +108,9 @@ pub inline fn read_char(text: [u8], at: Size) -> (Code, Size, Int) {
 
 inline fn width_of(code: Int) -> Columns {
   require 0 <= code < 0x10000
+  claim if code >= 0x80 { result == standalone_width(code) }
 
+  prove lists_each_block
   width = block_widths[code >> 4]
   if width != 0 { width } else { exact_width(code) }
 }
@@ -112,14 +136,20 @@ pub inline fn put_standalone(
   limit: Size,
 ) -> (Size, Size) {
   require start <= limit <= cells.size
+  proved require is_utf8(text)
   claim start <= result.1 <= limit
-  claim is_typeset(cells, old cells, start, result.1)
+  claim result.0 <= text.size
+  claim text.is_boundary(result.0)
+  claim is_typeset(cells, old cells, start, result.1, utf8_chars(text[..result.0]), style)
 
+  spec job = Job { text, style, before: cells, start }
   var at: Size = 0, column = start
   while at < text.size and column < limit {
     invariant start <= column <= limit
-    invariant is_typeset(cells, old cells, start, column)
+    invariant at <= text.size
+    invariant job.has_reached(cells, at, column)
 
+    spec earlier = cells
     lead = text[at]
     has_room = column + 8 <= cells.size
     if lead < 0x80 and has_room {
@@ -130,10 +160,15 @@ pub inline fn put_standalone(
           and count_printable(text.load_le64(at)) == 8
           and text[at + 8] < 0x80 {
         put_eight(edit cells, column, ascii_codes(text.load_le64(at)), style)
+        proof more_ascii(job, earlier, cells, at, column, 8)
         at += 8
         column += 8
         while at + 32 < text.size and column + 32 <= limit and is_plain_block(text[at..at + 33]) {
+          invariant job.has_reached(cells, at, column)
+
+          spec before_block = cells
           put_block(edit cells, column, text[at..at + 32], style)
+          proof more_ascii(job, before_block, cells, at, column, 32)
           at += 32
           column += 32
         }
@@ -146,6 +181,7 @@ pub inline fn put_standalone(
       if not is_break(text, at + count) { count -= 1 }
       if count <= 0 { break }
       put_some(edit cells, column, count, ascii_codes(bytes), style)
+      proof more_ascii(job, earlier, cells, at, column, count)
       at += count
       column += count
       continue
@@ -156,6 +192,7 @@ pub inline fn put_standalone(
       drawn = count_drawing(codes)
       if drawn == 8 and column + 8 <= limit and is_break(text, at + 24) {
         put_eight(edit cells, column, codes, style)
+        proof more_drawing(job, earlier, cells, at, column, codes)
         at += 24
         column += 8
         continue
@@ -165,6 +202,7 @@ pub inline fn put_standalone(
       if not is_break(text, at + 3 * count) { count -= 1 }
       if count > 0 {
         put_some(edit cells, column, count, codes, style)
+        proof more_drawing(job, earlier, cells, at, column, codes[..count])
         at += 3 * count
         column += count
         continue
@@ -173,13 +211,8 @@ pub inline fn put_standalone(
 
     (code, size, width) = read_char(text, at)
     if width == 0 or column + width > limit or not is_break(text, at + size) { break }
-    if width == 1 {
-      cells[column] = Cell.of_code(code, :narrow, style)
-    } else {
-      cells[column] = Cell.of_code(code, :wide, style)
-      cells[column + 1] = cells[column].tail()
-    }
-
+    put_one(edit cells, column, code, width, style)
+    proof one_more(job, earlier, cells, at, column, column + width)
     at += size
     column += width
   }
@@ -187,42 +220,72 @@ pub inline fn put_standalone(
   (at, column)
 }
 
-// The cells from `start` up to `end` are whole characters with no tag, and the others are as they
-// were.
-pub spec fn is_typeset(cells: [Cell], before: [Cell], start: Int, end: Int) -> Bool {
-  cells.size == before.size and every i in 0..cells.size {
-    if start <= i < end {
+// The cells from `start` up to `end` are these standalone characters in one style, and the others
+// are as they were.
+pub spec fn is_typeset(
+  cells: [Cell],
+  before: [Cell],
+  start: Int,
+  end: Int,
+  codes: [Int],
+  style: StyleBits,
+) -> Bool {
+  opaque
+
+  claim if result {
+    0 <= start <= end <= cells.size and cells.size == before.size
+  }
+
+  is_same_outside(cells, before, start, end)
+    and cells[start..end] == cells_of(codes, style)
+    and (every code in codes { standalone_width(code) > 0 })
+    and every i in start..end {
       not cells[i].is_cluster()
-        and (if cells[i].kind() == :wide {
-          i + 1 < end and i + 1 < cells.size and are_halves(cells[i], cells[i + 1])
-        })
-        and (if cells[i].kind() == :tail {
-          i > start and i > 0 and are_halves(cells[i - 1], cells[i])
-        })
-    } else {
-      cells[i] == before[i]
+        and standalone_width(cells[i].code()) > 0
+        and (if cells[i].kind() == :wide { i + 1 < end and are_halves(cells[i], cells[i + 1]) })
+        and (if cells[i].kind() == :tail { i > start and are_halves(cells[i - 1], cells[i]) })
     }
+}
+
+// The plain way to turn standalone characters into cells, which is one at a time.
+pub spec fn cells_of(codes: [Int], style: StyleBits) -> [Cell] {
+  last = codes.last() else return []
+  cells_of(codes[..codes.size - 1], style) + cells_of_char(last, style)
+}
+
+spec fn cells_of_char(code: Int, style: StyleBits) -> [Cell] {
+  if not (0 <= code <= 0x10ffff) { return [] }
+  match standalone_width(code) {
+    1 => [Cell.of_code(code, :narrow, style)]
+    2 => [Cell.of_code(code, :wide, style), Cell.of_char(' ', :tail, style)]
+    else => []
   }
 }
 
-// The cells from `start` up to `end` are narrow with no tag, and the others are as they were.
-spec fn is_narrow_between(cells: [Cell], before: [Cell], start: Int, end: Int) -> Bool {
-  cells.size == before.size and every i in 0..cells.size {
-    if start <= i < end {
-      not cells[i].is_cluster() and cells[i].kind() == :narrow
-    } else {
-      cells[i] == before[i]
-    }
-  }
+spec fn is_narrow(cell: Cell, code: Int, style: StyleBits) -> Bool {
+  0 <= code <= 0xffff and cell == Cell.of_code(code, :narrow, style)
+}
+
+spec fn is_same_outside(cells: [Cell], before: [Cell], start: Int, end: Int) -> Bool {
+  0 <= start <= end <= cells.size
+    and cells.size == before.size
+    and every i in 0..cells.size { start <= i < end or cells[i] == before[i] }
 }
 
 // Returns the bytes from `at`, with zeros for those past the end.
 inline fn eight_bytes(text: [u8], at: Size) -> u64 {
   require at < text.size
+  claim every k in 0..8 { byte_of(result, k) == (text.get(at + k) else 0) }
 
   if text.size < 8 { return text[at..].load_le64_padded() }
   first = min(at, text.size - 8)
   text.load_le64(first) >> (8 * (at - first))
+}
+
+spec fn byte_of(word: u64, k: Int) -> u8 {
+  require 0 <= k < 8
+
+  u8.wrap(word >> (8 * k))
 }
 
 const ones: u64 = 0x0101_0101_0101_0101
@@ -231,6 +294,9 @@ const ones: u64 = 0x0101_0101_0101_0101
 // reaches the bytes after one that isn't printable.
 inline fn count_printable(bytes: u64) -> Int {
   claim 0 <= result <= 8
+  claim every k in 0..8 {
+    if k < result { 0x20 <= byte_of(bytes, k) <= 0x7e }
+  }
 
   (((bytes -% (0x20 * ones)) | (bytes +% ones) | bytes) & (0x80 * ones)).trailing_zeros() / 8
 }
@@ -245,6 +311,9 @@ const symbol_bytes: [u8; 32] = [
 // wrong gets a code above 0xffff.
 inline fn eight_symbols(text: [u8]) -> [u32; 8] {
   require text.size == 24
+  claim every k in 0..8 {
+    if result[k] <= 0xffff { is_symbol_at(text, 3 * k, result[k]) }
+  }
 
   var bytes = [u8(0); 32], spread = [u8(0); 32], codes = [u32(0); 8]
   for k in 0..16 { bytes[k] = text[k] }
@@ -258,20 +327,34 @@ inline fn eight_symbols(text: [u8]) -> [u32; 8] {
   codes
 }
 
+// Three bytes of UTF-8 that start at `at` stand for `code`.
+spec fn is_symbol_at(text: [u8], at: Int, code: Int) -> Bool {
+  0 <= at <= text.size - 3
+    and 0xe0 <= text[at] < 0xf0
+    and code == (Int(text[at]) - 0xe0) * 4096 + Int(text[at + 1]) % 64 * 64 + Int(text[at + 2]) % 64
+}
+
+spec fn is_drawing(code: Int) -> Bool { code is 0x2500..=0x25ef | 0x2800..=0x28ff }
+
 // Counts the boxes, blocks and Braille patterns at the start.
 inline fn count_drawing(codes: [u32; 8]) -> Int {
   claim 0 <= result <= 8
+  claim every k in 0..8 {
+    if k < result { is_drawing(codes[k]) }
+  }
 
   var others: u32 = 0x100
   for k in 0..8 {
-    is_drawing = (codes[k] -% 0x2500 < 0xf0) | (codes[k] -% 0x2800 < 0x100)
-    others |= if is_drawing { 0 } else { u32(1) << k }
+    is_drawn = (codes[k] -% 0x2500 < 0xf0) | (codes[k] -% 0x2800 < 0x100)
+    others |= if is_drawn { 0 } else { u32(1) << k }
   }
 
   others.trailing_zeros()
 }
 
 inline fn ascii_codes(word: u64) -> [u32; 8] {
+  claim every k in 0..8 { result[k] == byte_of(word, k) }
+
   bytes = word.le_bytes()
   var codes = [u32(0); 8]
   for k in 0..8 { codes[k] = u32(bytes[k]) }
@@ -281,13 +364,32 @@ inline fn ascii_codes(word: u64) -> [u32; 8] {
 // Whether 32 bytes are printable ASCII, and the byte after them can't join the last.
 inline fn is_plain_block(text: [u8]) -> Bool {
   require text.size == 33
+  claim if result {
+    text[32] < 0x80 and every k in 0..32 { 0x20 <= text[k] <= 0x7e }
+  }
 
   masks.bitmask_x32(k => not is_printable(text[k])) == 0 and text[32] < 0x80
 }
 
+inline fn put_one(edit cells: [Cell], column: Size, code: Code, width: Int, style: StyleBits) {
+  require 1 <= width <= 2, column + width <= cells.size
+  proved require width == standalone_width(code)
+  claim is_typeset(cells, old cells, column, column + width, [code], style)
+
+  if width == 1 {
+    cells[column] = Cell.of_code(code, :narrow, style)
+  } else {
+    cells[column] = Cell.of_code(code, :wide, style)
+    cells[column + 1] = cells[column].tail()
+  }
+
+  prove cells[column..column + width] == cells_of_char(code, style)
+}
+
 inline fn put_block(edit cells: [Cell], column: Size, text: [u8], style: StyleBits) {
   require text.size == 32, column + 32 <= cells.size
-  claim is_narrow_between(cells, old cells, column, column + 32)
+  claim is_same_outside(cells, old cells, column, column + 32)
+  claim every k in 0..32 { is_narrow(cells[column + k], text[k], style) }
 
   for k in 0..32 {
     cells[column + k] = Cell.of_code(Int(text[k]), :narrow, style)
@@ -296,7 +398,10 @@ inline fn put_block(edit cells: [Cell], column: Size, text: [u8], style: StyleBi
 
 inline fn put_eight(edit cells: [Cell], column: Size, codes: [u32; 8], style: StyleBits) {
   require column + 8 <= cells.size
-  claim is_narrow_between(cells, old cells, column, column + 8)
+  claim is_same_outside(cells, old cells, column, column + 8)
+  claim every k in 0..8 {
+    codes[k] > 0xffff or is_narrow(cells[column + k], codes[k], style)
+  }
 
   for k in 0..8 {
     cells[column + k] = Cell.of_code(Int(codes[k] & 0xffff), :narrow, style)
@@ -312,7 +417,10 @@ inline fn put_some(
   style: StyleBits,
 ) {
   require column + 8 <= cells.size
-  claim is_narrow_between(cells, old cells, column, column + min(count, 8))
+  claim is_same_outside(cells, old cells, column, column + min(count, 8))
+  claim every k in 0..min(count, 8) {
+    codes[k] > 0xffff or is_narrow(cells[column + k], codes[k], style)
+  }
 
   var block = [Cell(0); 8]
   for k in 0..8 { block[k] = cells[column + k] }
