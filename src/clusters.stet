@@ -1,11 +1,14 @@
 // The side table for text that takes more than one code point, such as a letter with its accents.
 // The entries share one buffer, so adding one seldom allocates.
 
+import ./safety { is_safe_text }
+
 pub type Clusters { buffer: Text = "", ends: List<Size> = [] }
   claim (@ends.last() else 0) == @buffer.size
   claim every i in 0..@ends.size {
     @ends[i] <= @buffer.size and (i == 0 or @ends[i - 1] <= @ends[i])
   }
+  claim every i in 0..@ends.size { is_safe_text(@entry(i)) }
 
 pub fn Clusters.new() -> Clusters { Clusters {} }
 
@@ -13,6 +16,7 @@ pub fn Clusters.count(self) -> Size { @ends.size }
 
 // Returns the new entry's index.
 pub fn Clusters.add(edit self, cluster: Str) -> Size {
+  proved require is_safe_text(cluster)
   claim result == old @count() and @count() == result + 1
   claim @entry(result) == cluster.bytes
   claim @extends(old self)

@@ -1,6 +1,7 @@
 // Splits text into the pieces that go in cells, and decides how wide each is.
 
 import unicode
+import ./safety { is_safe, is_safe_text, one_more_is_safe, printable_is_safe }
 import ./standalone { is_break, read_char }
 
 pub type Glyph =
@@ -14,6 +15,13 @@ pub fn Glyph.width(self) -> Size {
   match self {
     :char(_, is_wide) | :cluster(_, is_wide) => 1 + Int(is_wide)
     :lone_marks(_) => 1
+  }
+}
+
+pub spec fn Glyph.is_safe(self) -> Bool {
+  match self {
+    :char(char, _) => is_safe(Int(char))
+    :cluster(text, _) | :lone_marks(text) => is_safe_text(text)
   }
 }
 
@@ -38,6 +46,8 @@ pub inline fn Pieces.skip(edit self, write: fn(Str) -> Size) {
 }
 
 pub fn Pieces.next(edit self) -> Piece? {
+  claim if result is some(:glyph(glyph)) { glyph.is_safe() }
+
   first = try @rest.get(0)
   if first < 0x20 or first == 0x7f {
     _ = @advance(1)
@@ -70,15 +80,27 @@ fn Pieces.advance(edit self, size: Size) -> Str {
 // character with any of the accents of Latin, Greek and Cyrillic.
 inline fn first_common_cluster(text: Str) -> (Size, Int)? {
   require not text.is_empty()
+  claim if result is some((size, _)) { 0 < size <= text.size }
+  claim if result is some((size, _)) { text.is_boundary(size) and is_safe_text(text.bytes[..size]) }
 
   (code, first_size, width) = read_char(text, 0)
   var size = first_size
   if is_flag_letter(code) and size < text.size and is_flag_letter(read_char(text, size).0) {
+    proof one_more_is_safe(text, 0)
+    proof one_more_is_safe(text, 4)
     return if is_break(text, 8) { (8, 2) } else { none }
   }
 
   if width == 0 or code == soft_hyphen { return none }
-  while text.bytes.be16(size) is some(0xcc80..=0xcdaf) { size += 2 }
+  proof one_more_is_safe(text, 0)
+  while text.bytes.be16(size) is some(0xcc80..=0xcdaf) {
+    invariant 0 < size <= text.size
+    invariant text.is_boundary(size) and is_safe_text(text.bytes[..size])
+
+    proof one_more_is_safe(text, size)
+    size += 2
+  }
+
   if is_break(text, size) { (size, width) } else { none }
 }
 
@@ -100,15 +122,20 @@ fn control_piece(byte: u8) -> Piece {
 }
 
 fn cluster_piece(cluster: Str, width: Int) -> Piece {
+  claim if result is :glyph(glyph) { glyph.is_safe() }
+
   if width == 0 and cluster.chars.all(unicode.is_default_ignorable) { return :invisible }
   if cluster.chars.any(char => char.is_unsafe_to_print()) {
     return :glyph(:char(replacement, false))
   }
 
+  proof printable_is_safe(cluster)
   if width == 0 { :glyph(:lone_marks(cluster)) } else { :glyph(glyph_of(cluster, width)) }
 }
 
 fn glyph_of(cluster: Str, width: Int) -> Glyph {
+  claim if is_safe_text(cluster) { result.is_safe() }
+
   if cluster.chars.first() is some(char) and char.utf8_size() == cluster.size {
     return :char(char, width == 2)
   }

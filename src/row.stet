@@ -7,6 +7,7 @@ import masks
 import ./cell { Cell, Kind, are_halves }
 import ./clusters { Clusters }
 import ./pieces { Glyph }
+import ./safety { is_safe, is_safe_text, safe_texts_join }
 import ./standalone { cells_of, put_standalone, standalone_width }
 import ./style { StyleBits }
 
@@ -23,7 +24,7 @@ pub type Row { pub readonly cells: List<Cell>, pub readonly wraps: Bool, cluster
   claim min_width <= @cells.size <= max_width
   claim has_no_halves(@cells)
   claim every cell in @cells {
-    if cell.is_cluster() { cell.code() < @clusters.count() }
+    if cell.is_cluster() { cell.code() < @clusters.count() } else { is_safe(cell.code()) }
   }
 
 // Each wide cell is followed by a tail in the same style, and a tail is found nowhere else.
@@ -203,23 +204,29 @@ pub simd fn Row.put_text(
 }
 
 pub fn Row.put_glyph(edit self, column: Size, glyph: Glyph, style: StyleBits) {
+  proved require glyph.is_safe()
   claim @cells.size == old @cells.size
 
   match glyph {
     :char(char, is_wide) => @put_char(column, char, is_wide, style)
     :cluster(cluster, is_wide) => @put_cluster(column, cluster, is_wide, style)
     // Unicode's way to show an accent by itself is to put it on a no-break space.
-    :lone_marks(marks) => @put_cluster(column, "\u{a0}{marks}", false, style)
+    :lone_marks(marks) => {
+      proof safe_texts_join("\u{a0}", marks)
+      @put_cluster(column, "\u{a0}{marks}", false, style)
+    }
   }
 }
 
 fn Row.put_char(edit self, column: Size, char: Char, is_wide: Bool, style: StyleBits) {
+  proved require is_safe(Int(char))
   claim @cells.size == old @cells.size
 
   @put(column, Cell.of_char(char, first_kind(is_wide), style))
 }
 
 fn Row.put_cluster(edit self, column: Size, cluster: Str, is_wide: Bool, style: StyleBits) {
+  proved require is_safe_text(cluster)
   claim @cells.size == old @cells.size
 
   @make_room_for_clusters(1)
@@ -233,7 +240,12 @@ fn first_kind(is_wide: Bool) -> Kind {
 
 fn Row.put(edit self, column: Size, cell: Cell) {
   require cell.kind() != :tail, column + Int(cell.kind() == :wide) < @cells.size
-  proved require not cell.is_cluster() or cell.code() < @clusters.count()
+  proved require if cell.is_cluster() {
+    cell.code() < @clusters.count()
+  } else {
+    is_safe(cell.code())
+  }
+
   claim @cells.size == old @cells.size
 
   is_wide = cell.kind() == :wide

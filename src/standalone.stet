@@ -4,7 +4,9 @@
 import masks
 import unicode
 import ./cell { Cell, Code, are_halves }
+import ./safety { is_safe }
 import ./style { StyleBits }
+import ./utf8 { chars_join, code_at, next_char }
 
 part proofs/standalone
 
@@ -68,16 +70,14 @@ const block_widths: List<Columns> = List.filled_by(0x1000, block => block_width(
 
 // The width that the fast code gives a character. A test shows that it's always `exact_width`.
 pub spec fn standalone_width(code: Int) -> Int {
+  claim 0 <= result <= 2
+  claim if result > 0 { is_safe(code) }
+
   if 0x80 <= code <= 0x10ffff {
     if block_width(code) != 0 { block_width(code) } else { exact_width(code) }
   } else {
     Int(0x20 <= code <= 0x7e)
   }
-}
-
-// The character that starts at a byte of the text, or -1 if none does.
-pub spec fn code_at(text: [u8], at: Int) -> Int {
-  if 0 <= at < text.size and utf8_whole(text, at) { utf8_point(text, at) } else { -1 }
 }
 
 // Returns the code, size and `exact_width` of the character that starts at `at`.
