@@ -11,6 +11,7 @@ import ./src/pieces { Pieces }
 import ./src/rewrap
 import ./src/row as rows { Row }
 import ./src/run as runs
+import ./src/safety { is_safe_text }
 import ./src/style as styles { StyleBits }
 
 pub type Width = rows.Width
@@ -77,11 +78,14 @@ fn Screen.slot(self, row: Size) -> Size {
 
 // Returns the character that covers a cell, or none if the cell is off the screen.
 pub fn Screen.character_at(self, column: Int, row: Int) -> Character? {
+  claim if result is some(character) { is_safe_text(character.text) }
+
   if not (0 <= column < @width and 0 <= row < @height) { return none }
   line = @ring[@slot(row)]
   (start, end) = line.whole_characters(column, column + 1)
   var text = ""
   line.add_text(start, end, edit text)
+  proof rows.text_is_safe(line, start, end)
   Character { text, style: line.cells[start].style(), column: start, width: end - start }
 }
 

@@ -11,6 +11,8 @@ import ./safety { is_safe, is_safe_text, safe_texts_join }
 import ./standalone { cells_of, put_standalone, standalone_width }
 import ./style { StyleBits }
 
+part proofs/row
+
 // A double-width character needs two columns.
 pub const min_width = 2
 
@@ -98,14 +100,39 @@ pub fn Row.fitting_end(self, start: Size, room: Size) -> Size {
   end - Int(not @is_boundary(end))
 }
 
+// The UTF-8 of one cell. The second half of a wide character has none.
+pub spec fn Row.text_at(self, column: Int) -> [u8] {
+  opaque
+
+  claim is_safe_text(result)
+
+  cell = @cells.get(column) else return []
+  if cell.is_cluster() { return @clusters.entry(cell.code()) }
+  proof utf8_one(cell.code())
+  if cell.kind() == :tail { [] } else { utf8_of(cell.code()) }
+}
+
+// The plain way to read some columns, which is one at a time.
+pub spec fn Row.text_between(self, start: Int, end: Int) -> [u8] {
+  decreases end - start
+
+  if end <= start { [] } else { @text_between(start, end - 1) + @text_at(end - 1) }
+}
+
 // Appends the text of the columns from `start` up to `end`.
 pub simd fn Row.add_text(self, start: Size, end: Size, edit out: Text) {
   require start <= end <= @cells.size
+  claim out.bytes == old out.bytes + @text_between(start, end)
 
   var at = start
   while at < end {
+    invariant start <= at <= end
+    invariant out.bytes == old out.bytes + @text_between(start, at)
+
     if @cells[at].is_ascii() and at + block_size <= @cells.size {
       count = add_ascii(@cells[at..at + block_size], end - at, edit out)
+      proof ascii_text(self, at, count)
+      proof texts_join(self, start, at, at + count)
 
       // This is a branch so that the next block needn't wait for this one's count.
       if count == block_size {
@@ -117,14 +144,23 @@ pub simd fn Row.add_text(self, start: Size, end: Size, edit out: Text) {
       if at == end { return }
     }
 
-    at = @add_up_to_ascii(at, end, edit out)
+    next = @add_up_to_ascii(at, end, edit out)
+    proof texts_join(self, start, at, next)
+    at = next
   }
 }
 
 // Appends a cell's text and that of the cells after it, up to one that's ASCII. Returns its column.
 inline fn Row.add_up_to_ascii(self, start: Size, end: Size, edit out: Text) -> Size {
+  require start < end <= @cells.size
+  claim start < result <= end
+  claim out.bytes == old out.bytes + @text_between(start, result)
+
   var at = start
   loop {
+    invariant start <= at < end
+    invariant out.bytes == old out.bytes + @text_between(start, at)
+
     cell = @cells[at]
     if cell.is_cluster() {
       out.add(@clusters.at(cell.code()))
@@ -141,6 +177,9 @@ inline fn Row.add_up_to_ascii(self, start: Size, end: Size, edit out: Text) -> S
 // appends the whole block and takes back the rest, which needs no branch on the count.
 inline fn add_ascii(block: [Cell], limit: Size, edit out: Text) -> Size {
   require block.size == block_size
+  claim result <= min(limit, block_size)
+  claim every k in 0..result { block[k].is_ascii() }
+  claim out.bytes == old out.bytes + low_bytes(block[..result])
 
   var bytes: [Ascii; block_size] = [0; block_size]
   for k in 0..block_size { bytes[k] = u8.wrap(u64(block[k])) & 0x7f }
@@ -150,6 +189,8 @@ inline fn add_ascii(block: [Cell], limit: Size, edit out: Text) -> Size {
   out.truncate(size + count)
   count
 }
+
+spec fn low_bytes(cells: [Cell]) -> [u8] { cells.map(cell => u8.wrap(u64(cell))) }
 
 // Returns where the cells from `start` stop having its style, or `end` if that comes first.
 pub simd fn Row.style_end(self, start: Size, end: Size) -> Size {

@@ -1,6 +1,7 @@
 // The unit in which changes between frames are reported.
 
-import ./row { Row }
+import ./row { Row, text_is_safe }
+import ./safety { is_safe_text }
 import ./style { Style }
 
 // Whole characters that are side by side in one row, from column `start` up to but not including
@@ -13,14 +14,24 @@ pub type Run {
 }
   claim @start < @end and @source.is_boundary(@start) and @source.is_boundary(@end)
 
+// The text of each of the run's cells in turn.
+pub spec fn Run.cell_texts(self) -> [u8] { @source.text_between(@start, @end) }
+
 pub fn Run.text(self) -> Text {
+  claim result.bytes == @cell_texts() and is_safe_text(result)
+
   var text = ""
   @add_text(edit text)
   text
 }
 
 // Appends the run's text to a buffer that the caller can reuse.
-pub fn Run.add_text(self, edit out: Text) { @source.add_text(@start, @end, edit out) }
+pub fn Run.add_text(self, edit out: Text) {
+  claim out.bytes == old out.bytes + @cell_texts() and is_safe_text(@cell_texts())
+
+  proof text_is_safe(@source, @start, @end)
+  @source.add_text(@start, @end, edit out)
+}
 
 // Splits the run where its style changes, and visits the parts from left to right.
 pub fn Run.each_span<E>(self, visit: fn(Run, Style) fails E) fails E {
