@@ -365,8 +365,30 @@ pub fn Screen.resize(edit self, width: Int, height: Int) -> Size fails BadSize {
 // Visits each run of characters in which `after` differs from `before`, from the top left. The
 // frames needn't have been made from one another. If their sizes differ, every row is a run.
 pub fn each_change<E>(before: Screen, after: Screen, visit: fn(Run) fails E) fails E {
+  claim before visit_run(run, _) { after.is_source_of(run) and has_a_change(run, before, after) }
+  claim if succeeds {
+    has_visited_changes(before, after, Position { column: 0, row: after.height })
+  }
+
   var search = Position { column: 0, row: 0 }
-  while next_change(before, after, edit search) is some(run) { visit(run) }
+  while next_change(before, after, edit search) is some(run) {
+    invariant has_visited_changes(before, after, search)
+
+    visit_run(run, visit)
+  }
+}
+
+// A claim can't name the calls of a closure, so it names these.
+inline fn visit_run<E>(run: Run, visit: fn(Run) fails E) fails E { visit(run) }
+
+spec fn has_visited_changes(before: Screen, after: Screen, search: Position) -> Bool {
+  every row in 0..after.height {
+    every column in 0..after.width {
+      not is_passed(column, row, search)
+        or before.agrees_at(after, column, row)
+        or any visit_run(run, _) returned _ { runs.covers(run, column, row) }
+    }
+  }
 }
 
 // What it takes to turn one frame into another. It borrows the newer one.
@@ -435,6 +457,11 @@ fn next_change(before: Screen, after: Screen, edit search: Position) -> Run? {
   claim never allocates
   claim if result is some(run) { after.is_source_of(run) } else { search.row >= after.height }
   claim if result is some(run) { has_a_change(run, before, after) }
+  claim if result is some(run) {
+    search.row == run.row and search.column == run.end
+      or search.row == run.row + 1 and search.column == 0 and run.end == after.width
+  }
+
   claim every row in 0..after.height {
     every column in 0..after.width {
       if is_passed(column, row, search) and not is_passed(column, row, old search) {

@@ -197,11 +197,13 @@ pub simd fn Row.style_end(self, start: Size, end: Size) -> Size {
   require start < end <= @cells.size
   claim start < result <= end
   claim result == end or @is_boundary(result)
+  claim every i in start..result { @cells[i].style_bits() == @cells[start].style_bits() }
 
   style = @cells[start].style_bits()
   var at = start + 1
   while at < end and at + block_size <= @cells.size {
     invariant start < at <= @cells.size and @cells[at - 1].style_bits() == style
+    invariant every i in start..at { @cells[i].style_bits() == style }
 
     others = masks.bitmask_x16(k => @cells[at + k].style_bits() != style)
     if others != 0 { return min(at + others.trailing_zeros(), end) }

@@ -1,6 +1,6 @@
 // The unit in which changes between frames are reported.
 
-import ./row { Row, text_is_safe }
+import ./row { Row, text_is_safe, texts_join }
 import ./safety { is_safe_text }
 import ./style { Style }
 
@@ -35,14 +35,37 @@ pub fn Run.add_text(self, edit out: Text) {
 
 // Splits the run where its style changes, and visits the parts from left to right.
 pub fn Run.each_span<E>(self, visit: fn(Run, Style) fails E) fails E {
+  claim before visit_span(span, style, _) { span.is_span_of(self, style) }
+  claim if succeeds { @is_visited_up_to(@end) }
+
   var start = @start
   while start < @end {
+    invariant @is_visited_up_to(start)
     decreases @end - start
 
     first = @source.cells[start]
     end = @source.style_end(start, @end)
-    visit(Run { row: @row, start, end, source: @source }, first.style())
+    visit_span(Run { row: @row, start, end, source: @source }, first.style(), visit)
     start = end
+  }
+}
+
+// A claim can't name the calls of a closure, so it names these.
+inline fn visit_span<E>(span: Run, style: Style, visit: fn(Run, Style) fails E) fails E {
+  visit(span, style)
+}
+
+spec fn Run.is_span_of(self, run: Run, style: Style) -> Bool {
+  @row == run.row
+    and is_from(self, run.source)
+    and run.start <= @start
+    and @end <= run.end
+    and every column in @start..@end { @source.cells[column].style() == style }
+}
+
+spec fn Run.is_visited_up_to(self, limit: Int) -> Bool {
+  every column in @start..limit {
+    any visit_span(span, _, _) returned _ { covers(span, column, @row) }
   }
 }
 
@@ -70,4 +93,13 @@ pub spec fn is_from(run: Run, source: Row) -> Bool { identical(run.source, sourc
 
 pub spec fn covers(run: Run, column: Int, row: Int) -> Bool {
   run.row == row and run.start <= column < run.end
+}
+
+pub spec fn text_up_to(run: Run, column: Int) -> [u8] { run.source.text_between(run.start, column) }
+
+pub proof fn span_adds_its_text(run: Run, span: Run) {
+  require is_from(span, run.source), run.start <= span.start
+  claim text_up_to(run, span.end) == text_up_to(run, span.start) + span.cell_texts()
+
+  texts_join(run.source, run.start, span.start, span.end)
 }
