@@ -7,11 +7,12 @@ pub module
 
 import cost
 import ./src/geometry { visible_part }
-import ./src/pieces { Pieces }
+import ./src/pieces { Glyph, Pieces }
 import ./src/rewrap
 import ./src/row as rows { Row }
 import ./src/run as runs
 import ./src/safety { is_safe_text }
+import ./src/standalone { cells_of, is_one_wide_character }
 import ./src/style as styles { StyleBits }
 
 pub type Width = rows.Width
@@ -76,6 +77,12 @@ fn Screen.slot(self, row: Size) -> Size {
   if @top + row < @height { @top + row } else { @top + row - @height }
 }
 
+spec fn Screen.line(self, row: Int) -> Row {
+  require 0 <= row < @height
+
+  @ring[@slot(row)]
+}
+
 // Returns the character that covers a cell, or none if the cell is off the screen.
 pub fn Screen.character_at(self, column: Int, row: Int) -> Character? {
   claim if result is some(character) { is_safe_text(character.text) }
@@ -112,24 +119,28 @@ pub fn Screen.move_to(edit self, column: Size, row: Size) {
 // Writes at the cursor, as a terminal does. Text wraps at the right edge, and the screen scrolls at
 // the bottom. A cluster, such as a letter and its accents, has to arrive in one call.
 pub inline fn Screen.write(edit self, text: Str, style: Style = Style {}) {
+  claim if is_one_wide_character(text) { @has_written(old self, text, 2, styles.pack(style)) }
+
   @write_packed(text, styles.pack(style))
 }
 
 fn Screen.write_packed(edit self, text: Str, bits: StyleBits) {
+  claim if is_one_wide_character(text) { @has_written(old self, text, 2, bits) }
+
   var pieces = Pieces.new(text)
   loop {
-    pieces.skip(rest => {
-      (size, end) = @ring[@slot(@cursor.row)].put_text(@cursor.column, @width, rest, bits)
-      @cursor.column = end
-      size
-    })
+    invariant if is_one_wide_character(text) {
+      if pieces.rest.is_empty() {
+        @has_written(old self, text, 2, bits)
+      } else {
+        pieces.rest == text and pieces.is_at_wide() and @cursor == old @cursor
+      }
+    }
 
+    pieces.skip(rest => @write_in_row(rest, bits))
     piece = pieces.next() else return
     match piece {
-      :glyph(glyph) => {
-        at = @advance(glyph.width())
-        @ring[@slot(at.row)].put_glyph(at.column, glyph, bits)
-      }
+      :glyph(glyph) => @write_glyph(glyph, bits)
       :tab => @cursor.column = next_tab_stop(@cursor.column, @width)
       :line_feed => {
         @ring[@slot(@cursor.row)].end_line()
@@ -139,6 +150,46 @@ fn Screen.write_packed(edit self, text: Str, bits: StyleBits) {
       :invisible => {}
     }
   }
+}
+
+// Writes the standalone characters at the start of `text`, as far as they fit in the cursor's row.
+// Returns how many bytes they took.
+inline fn Screen.write_in_row(edit self, text: Str, bits: StyleBits) -> Size {
+  claim result <= text.size and text.is_boundary(result)
+  claim @cursor.row == old @cursor.row and @cursor.column >= old @cursor.column
+  claim @line(@cursor.row).cells[(old @cursor.column)..@cursor.column]
+    == cells_of(utf8_chars(text.bytes[..result]), bits)
+  claim if is_one_wide_character(text) {
+    if result == 0 {
+      @cursor == old @cursor
+    } else {
+      result == text.size and @has_written(old self, text, 2, bits)
+    }
+  }
+
+  (size, end) = @ring[@slot(@cursor.row)].put_text(@cursor.column, @width, text, bits)
+  @cursor.column = end
+  size
+}
+
+inline fn Screen.write_glyph(edit self, glyph: Glyph, bits: StyleBits) {
+  proved require glyph.is_safe()
+  claim @has_written(old self, glyph.text(), glyph.width(), bits)
+
+  at = @advance(glyph.width())
+  @ring[@slot(at.row)].put_glyph(at.column, glyph, bits)
+}
+
+// A character went where the cursor was, or if it didn't fit there, to the start of the next row.
+// The cursor is now just after it.
+spec fn Screen.has_written(self, before: Screen, text: [u8], width: Int, style: StyleBits) -> Bool {
+  fits = before.cursor.column + width <= @width
+  column = if fits { before.cursor.column } else { 0 }
+  row = if fits { before.cursor.row } else { min(before.cursor.row + 1, @height - 1) }
+  @cursor.row == row
+    and @cursor.column == column + width
+    and @line(@cursor.row).holds(column, text, width, style)
+    and (fits or @cursor.row == 0 or @line(@cursor.row - 1).wraps)
 }
 
 // Writes a label or a pane. Text starts at the top left of the part of `area` that's on the screen,
@@ -183,8 +234,18 @@ fn fill_row(
 ) {
   claim row.cells.size == old row.cells.size
 
+  // A wide character that doesn't fit is left whole, for the next row or for the caller.
+  spec is_too_wide = (old pieces).is_at_wide() and start + 2 > right
+  claim if is_too_wide {
+    pieces.rest == old pieces.rest and row.is_kept_outside(old row, start, start)
+  }
+
   var column = start
   loop {
+    invariant if is_too_wide {
+      column == start and identical(pieces, old pieces) and identical(row, old row)
+    }
+
     pieces.skip(rest => {
       (size, end) = row.put_text(column, right, rest, style)
       column = end
@@ -220,8 +281,12 @@ fn Screen.advance(edit self, columns: Size) -> Position {
   claim if from.column + columns <= @width {
     result == from
   } else {
-    result.column == 0 and result.row == min(from.row + 1, @height - 1)
+    result.column == 0
+      and result.row == min(from.row + 1, @height - 1)
+      and (result.row == 0 or @line(result.row - 1).wraps)
   }
+
+  claim @cursor.row == result.row and @cursor.column == result.column + columns
 
   if @cursor.column + columns > @width {
     @ring[@slot(@cursor.row)].wrap_at(@cursor.column)

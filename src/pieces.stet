@@ -2,7 +2,8 @@
 
 import unicode
 import ./safety { is_safe, is_safe_text, one_more_is_safe, printable_is_safe }
-import ./standalone { is_break, read_char }
+import ./standalone { is_break, read_char, standalone_width }
+import ./utf8 { code_at, one_char }
 
 pub type Glyph =
   | char(Char, Bool)  // The Bool says that it's double-width.
@@ -16,6 +17,21 @@ pub fn Glyph.width(self) -> Size {
     :char(_, is_wide) | :cluster(_, is_wide) => 1 + Int(is_wide)
     :lone_marks(_) => 1
   }
+}
+
+// What its cell reads back as.
+pub spec fn Glyph.text(self) -> [u8] {
+  match self {
+    :char(char, _) => utf8_of(Int(char))
+    :cluster(cluster, _) => cluster.bytes
+    :lone_marks(marks) => "\u{a0}".bytes + marks.bytes
+  }
+}
+
+// A glyph is the text that it was made from, unless that had to be replaced or given a base.
+spec fn Glyph.stands_for(self, source: [u8]) -> Bool {
+  if self is :lone_marks(marks) { return marks.bytes == source }
+  @text() == source or self == :char(replacement, false)
 }
 
 pub spec fn Glyph.is_safe(self) -> Bool {
@@ -39,6 +55,13 @@ pub type Pieces { pub readonly rest: Str, oversized: Size }
 
 pub fn Pieces.new(text: Str) -> Pieces { Pieces { rest: text, oversized: 0 } }
 
+// The next piece is a common double-width character, with nothing joined to it.
+pub spec fn Pieces.is_at_wide(self) -> Bool {
+  @oversized == 0
+    and standalone_width(code_at(@rest, 0)) == 2
+    and is_break(@rest, utf8_width(@rest[0]))
+}
+
 // Lets `write` deal with whole clusters at the start of the rest, and passes over as many bytes as
 // it says.
 pub inline fn Pieces.skip(edit self, write: fn(Str) -> Size) {
@@ -46,7 +69,21 @@ pub inline fn Pieces.skip(edit self, write: fn(Str) -> Size) {
 }
 
 pub fn Pieces.next(edit self) -> Piece? {
-  claim if result is some(:glyph(glyph)) { glyph.is_safe() }
+  claim (result is none) == (old @rest.size == 0)
+  claim if result is none { @rest.size == 0 } else { @rest.size < old @rest.size }
+
+  spec text = old @rest.bytes
+  claim @rest.bytes == text[text.size - @rest.size..]
+  claim if result is some(:glyph(glyph)) {
+    glyph.is_safe() and glyph.stands_for(text[..text.size - @rest.size])
+  }
+
+  claim if (old self).is_at_wide() {
+    result is some(:glyph(glyph))
+      and glyph.width() == 2
+      and glyph.text() == text[..utf8_width(text[0])]
+      and @rest.size == text.size - utf8_width(text[0])
+  }
 
   first = try @rest.get(0)
   if first < 0x20 or first == 0x7f {
@@ -122,7 +159,7 @@ fn control_piece(byte: u8) -> Piece {
 }
 
 fn cluster_piece(cluster: Str, width: Int) -> Piece {
-  claim if result is :glyph(glyph) { glyph.is_safe() }
+  claim if result is :glyph(glyph) { glyph.is_safe() and glyph.stands_for(cluster) }
 
   if width == 0 and cluster.chars.all(unicode.is_default_ignorable) { return :invisible }
   if cluster.chars.any(char => char.is_unsafe_to_print()) {
@@ -135,8 +172,10 @@ fn cluster_piece(cluster: Str, width: Int) -> Piece {
 
 fn glyph_of(cluster: Str, width: Int) -> Glyph {
   claim if is_safe_text(cluster) { result.is_safe() }
+  claim result.text() == cluster.bytes and (result.width() == 2) == (width == 2)
 
   if cluster.chars.first() is some(char) and char.utf8_size() == cluster.size {
+    proof one_char(cluster, char)
     return :char(char, width == 2)
   }
 

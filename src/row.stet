@@ -8,8 +8,11 @@ import ./cell { Cell, Kind, are_halves }
 import ./clusters { Clusters }
 import ./pieces { Glyph }
 import ./safety { is_safe, is_safe_text, safe_texts_join }
-import ./standalone { cells_of, put_standalone, standalone_width }
+import ./standalone {
+  cells_of, is_one_wide_character, one_wide_character, put_standalone, standalone_width,
+}
 import ./style { StyleBits }
+import ./utf8 { code_at }
 
 part proofs/row
 
@@ -58,7 +61,7 @@ pub spec fn Row.agrees_at(self, other: Row, column: Int) -> Bool {
 // The cells outside a range are as they were, except that one becomes a space in its own style if
 // it was half of a character that reached into the range.
 pub spec fn Row.is_kept_outside(self, before: Row, start: Int, end: Int) -> Bool {
-  @cells.size == before.cells.size and every i, cell in before.cells {
+  @cells.size == before.cells.size and @wraps == before.wraps and every i, cell in before.cells {
     start <= i < end
       or if is_covered(cell.kind(), i, start, end) {
         @cells[i] == Cell.blank(cell.style_bits())
@@ -232,6 +235,11 @@ pub simd fn Row.put_text(
   claim every code in taken { standalone_width(code) > 0 }
   claim @cells[start..result.1] == cells_of(taken, style)
   claim @is_kept_outside(old self, start, result.1)
+  claim if start + standalone_width(code_at(text, 0)) > limit { result == (0, start) }
+  claim if is_one_wide_character(text) {
+    result == (0, start)
+      or result.0 == text.size and result.1 == start + 2 and @holds(start, text, 2, style)
+  }
 
   if start == limit { return (0, start) }
   first = @cells[start]
@@ -243,12 +251,23 @@ pub simd fn Row.put_text(
     }
   }
 
+  proof if is_one_wide_character(text) { one_wide_character(text, style) }
   (size, end)
+}
+
+// A character with this text, width and style starts at `column`.
+pub spec fn Row.holds(self, column: Int, text: [u8], width: Int, style: StyleBits) -> Bool {
+  @cells.get(column) is some(cell)
+    and @text_at(column) == text
+    and cell.kind() == (if width == 2 { :wide } else { :narrow })
+    and cell.style_bits() == style
 }
 
 pub fn Row.put_glyph(edit self, column: Size, glyph: Glyph, style: StyleBits) {
   proved require glyph.is_safe()
   claim @cells.size == old @cells.size
+  claim @holds(column, glyph.text(), glyph.width(), style)
+  claim @is_kept_outside(old self, column, column + glyph.width())
 
   match glyph {
     :char(char, is_wide) => @put_char(column, char, is_wide, style)
@@ -271,6 +290,8 @@ fn Row.put_char(edit self, column: Size, char: Char, is_wide: Bool, style: Style
 fn Row.put_cluster(edit self, column: Size, cluster: Str, is_wide: Bool, style: StyleBits) {
   proved require is_safe_text(cluster)
   claim @cells.size == old @cells.size
+  claim @holds(column, cluster, 1 + Int(is_wide), style)
+  claim @is_kept_outside(old self, column, column + 1 + Int(is_wide))
 
   @make_room_for_clusters(1)
   index = @clusters.add(cluster)
@@ -290,6 +311,8 @@ fn Row.put(edit self, column: Size, cell: Cell) {
   }
 
   claim @cells.size == old @cells.size
+  claim @cells[column] == cell
+  claim @is_kept_outside(old self, column, column + 1 + Int(cell.kind() == :wide))
 
   is_wide = cell.kind() == :wide
   @cut_around(column, column + 1 + Int(is_wide))

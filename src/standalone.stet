@@ -80,6 +80,10 @@ pub spec fn standalone_width(code: Int) -> Int {
   }
 }
 
+pub spec fn is_one_wide_character(text: [u8]) -> Bool {
+  standalone_width(code_at(text, 0)) == 2 and text.size == utf8_width(text[0])
+}
+
 // Returns the code, size and `exact_width` of the character that starts at `at`.
 pub inline fn read_char(text: [u8], at: Size) -> (Code, Size, Int) {
   require at < text.size
@@ -141,12 +145,14 @@ pub inline fn put_standalone(
   claim result.0 <= text.size
   claim text.is_boundary(result.0)
   claim is_typeset(cells, old cells, start, result.1, utf8_chars(text[..result.0]), style)
+  claim if start + standalone_width(code_at(text, 0)) > limit { result == (0, start) }
 
   spec job = Job { text, style, before: cells, start }
   var at: Size = 0, column = start
   while at < text.size and column < limit {
     invariant start <= column <= limit
     invariant at <= text.size
+    invariant if start + standalone_width(code_at(text, 0)) > limit { at == 0 and column == start }
     invariant job.has_reached(cells, at, column)
 
     spec earlier = cells

@@ -27,3 +27,8 @@ pub proof fn next_char(text: [u8], start: Int, at: Int) {
   chars_join(text, start, at, next)
   prove utf8_chars(text[at..next]) == [code_at(text, at)]
 }
+
+pub proof fn one_char(text: [u8], char: Char) {
+  require code_at(text, 0) == Int(char), char.utf8_size() == text.size
+  claim utf8_of(Int(char)) == text
+}

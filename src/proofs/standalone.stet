@@ -175,3 +175,15 @@ proof fn symbol_chars(text: [u8], at: Int, codes: [u32]) {
     prove code_at(text, at + 3 * last) == codes[last]
   }
 }
+
+pub proof fn one_wide_character(text: [u8], style: StyleBits) {
+  require is_one_wide_character(text)
+
+  spec code = code_at(text, 0)
+  claim utf8_of(code) == text
+  claim every at in 1..text.size { not text.is_boundary(at) }
+  claim cells_of(utf8_chars(text), style)
+    == [Cell.of_code(code, :wide, style), Cell.of_char(' ', :tail, style)]
+
+  prove utf8_chars(text) == [code]
+}
