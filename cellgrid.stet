@@ -411,21 +411,26 @@ pub fn Screen.scroll_rows(edit self, top: Size, bottom: Size, count: Int, style:
 // They go from the top, as far as the cursor's row, and then from the bottom.
 pub fn Screen.resize(edit self, width: Int, height: Int) -> Size fails BadSize {
   claim if succeeds { @has_size(width, height) } else { identical(self, old self) }
+  claim if 2 <= width <= 1_048_576 and 1 <= height <= 1 << 32 { succeeds }
+
+  // Unless rows were dropped, no letter is lost, added, reordered or restyled.
+  claim if succeeds and result == 0 { @letters() == (old self).letters() }
 
   if not is_valid_size(width, height) { fail BadSize { width, height } }
-  var in_order = List<read Row>()
-  for row in 0..@height { in_order.push(@ring[@slot(row)]) }
-  layout = rewrap.plan(in_order, @cursor, width)
-  dropped = max(layout.needed_rows - height, 0)
-  first_kept = min(dropped, layout.cursor.row)
   var old_rows = @ring.take()
   old_rows.rotate_left(@top)
-  ring = rewrap.carry_out(layout.moves, edit old_rows, first_kept, width, height)
+  layout = rewrap.plan(old_rows, @cursor, width)
+  dropped = max(layout.needed_rows - height, 0)
+  first_kept = min(dropped, layout.cursor.row)
+  var ring = rewrap.carry_out(layout.moves, edit old_rows, first_kept, width, height)
+  ring[height - 1].end_line()
   self = Screen { width, height, cursor: Position { column: 0, row: 0 }, ring, top: 0 }
-  @end_line_above(height)
   @move_to(layout.cursor.column, layout.cursor.row - first_kept)
   dropped
 }
+
+// Every character but the spaces, with its width and style, from the top left.
+spec fn Screen.letters(self) -> [rows.Letter] { rows.letters_of(@ring[@top..] + @ring[..@top]) }
 
 // Visits each run of characters in which `after` differs from `before`, from the top left. The
 // frames needn't have been made from one another. If their sizes differ, every row is a run.

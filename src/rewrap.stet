@@ -2,7 +2,12 @@
 // few of them.
 
 import ./geometry { Position }
-import ./row { Row, Width }
+import ./row {
+  Letter, Row, Width, letters_of, max_width, a_copy_has_the_same_letters, blanks_add_nothing,
+  letters_join,
+}
+
+part proofs/rewrap
 
 // The columns from `start` up to `end` of the old row `source` go to `column` of the new `row`.
 // `wraps` says that they're the last in that row, and that the line goes on.
@@ -11,9 +16,21 @@ pub data Move { source: Size, start: Size, end: Size, row: Size, column: Size, w
 // `needed_rows` counts down to the last row that has text or the cursor.
 pub data Layout { moves: List<Move> = [], cursor: Position, needed_rows: Size = 0 }
 
-pub fn plan(rows: [read Row], cursor: Position, width: Width) -> Layout {
+pub fn plan(rows: [Row], cursor: Position, width: Width) -> Layout {
+  proved require cursor.row < rows.size and cursor.column <= rows[0].cells.size
+  proved require every row in rows { row.cells.size == rows[0].cells.size }
+  claim result.has_placed(rows, rows.size, width)
+  claim result.cursor.column <= width and result.cursor.row < result.needed_rows
+
+  spec is_same_width = rows[0].cells.size == width
   var layout = Layout { cursor }, first: Size = 0
   for index, row in rows {
+    invariant first <= index and (first == index or is_same_width or index < rows.size)
+    invariant layout.has_placed(rows, if is_same_width { index } else { first }, width)
+    invariant if is_same_width { layout.moves.size == index }
+    invariant if is_same_width or cursor.row < first { layout.cursor.column <= width }
+    invariant layout.cursor.row <= max(cursor.row, layout.moves.size)
+
     // At the same width, each row stays just as it is.
     if row.cells.size == width {
       layout.moves.push(Move {
@@ -25,9 +42,10 @@ pub fn plan(rows: [read Row], cursor: Position, width: Width) -> Layout {
         wraps: row.wraps,
       })
 
+      proof if row.is_blank_from(0) { blanks_add_nothing(row, 0, 0, width) }
       if row.text_end() > 0 { layout.needed_rows = index + 1 }
     } else if not row.wraps or index == rows.size - 1 {
-      layout.add_line(rows[first..index + 1], first, cursor, width)
+      layout.add_line(rows, first, index + 1, cursor, width)
       first = index + 1
     }
   }
@@ -46,40 +64,114 @@ pub fn carry_out(
   width: Width,
   height: Size,
 ) -> List<Row> {
+  proved require is_plan(moves, old_rows, width)
   claim result.size == height
   claim every row in result { row.cells.size == width }
+
+  spec sources = old old_rows
+  spec has_room = first == 0 and has_no_letters_below(moves, sources, height)
+  claim if has_room { letters_of(result) == moved_letters(moves, sources) }
 
   var rows = List<Row>(), freed: Size = 0
   rows.reserve_exact(height)
   old_rows.reverse()
-  for move in moves {
+  for done, move in moves {
     invariant rows.size <= height and every row in rows { row.cells.size == width }
+    invariant freed <= if done == 0 { 0 } else { moves[done - 1].source }
+    invariant old_rows.size == sources.size - freed
+    invariant every i, row in old_rows { identical(row, sources[sources.size - 1 - i]) }
+    invariant if has_room { is_filled_by(rows, moves[..done]) }
+    invariant if has_room { letters_of(rows) == moved_letters(moves[..done], sources) }
 
     if not (0 <= move.row - first < height) { continue }
     old_rows.truncate(old_rows.size - (move.source - freed))
     freed = move.source
-    while rows.size <= move.row - first { rows.push(Row.new(width)) }
-
-    edit target = rows[move.row - first]
-    target.copy_from(move.column, old_rows[old_rows.size - 1], move.start, move.end)
-    if move.wraps { target.wrap_at(move.column + move.end - move.start) }
+    add_blank_rows(edit rows, move.row - first + 1, width)
+    move.copy_cells(old_rows[old_rows.size - 1], edit rows[move.row - first])
   }
 
   old_rows.clear()
-  rows.grow_to(height, Row.new(width))
+  add_blank_rows(edit rows, height, width)
   rows
 }
 
-// `line` is the old rows of one line, which start at row `first`. An offset counts columns from the
-// start of the line.
-fn Layout.add_line(edit self, line: [read Row], first: Size, cursor: Position, width: Width) {
-  (text_end, cursor_offset) = measure(line, first, cursor)
+inline fn add_blank_rows(edit rows: List<Row>, height: Size, width: Width) {
+  claim rows.size == max(old rows.size, height)
+  claim has_more_blank_rows(rows, old rows, width)
+  claim letters_of(rows) == letters_of(old rows)
+
+  while rows.size < height {
+    invariant has_more_blank_rows(rows, old rows, width)
+
+    rows.push(Row.new(width))
+  }
+
+  proof blank_rows_add_nothing(rows, old rows.size)
+}
+
+inline fn Move.copy_cells(self, source: Row, edit target: Row) {
+  proved require @fits(source, target.cells.size)
+  claim target.cells.size == old target.cells.size
+  claim if (old target).is_blank_from(@column) {
+    target.letters() == (old target).letters() + source.letters_between(@start, @end)
+      and target.is_blank_from(@next_column())
+  }
+
+  target.copy_from(@column, source, @start, @end)
+  prove if (old target).is_blank_from(@column) {
+    target.is_blank_from(@next_column()) and target.has_copy(0, old target, 0, @column)
+  }
+
+  if @wraps { target.wrap_at(@column + @end - @start) }
+  proof if (old target).is_blank_from(@column) {
+    letters_are_appended(self, source, old target, target)
+  }
+}
+
+// The line is the old rows from `first` up to `after`. An offset counts columns from its start, in
+// an i128 because nothing but memory limits a screen's height.
+fn Layout.add_line(
+  edit self,
+  rows: [Row],
+  first: Size,
+  after: Size,
+  cursor: Position,
+  width: Width,
+) {
+  require first < after <= rows.size
+  proved require @has_placed(rows, first, width)
+  claim @has_placed(rows, after, width)
+  claim if old @cursor.column <= width or first <= cursor.row < after { @cursor.column <= width }
+  claim @moves.size >= old @moves.size and @cursor.row <= max(old @cursor.row, @moves.size)
+
+  (text_end, cursor_offset) = measure(rows, first, after, cursor)
   needed_end = max(text_end, cursor_offset else 0)
   var row = if @moves.last() is some(last) { last.row + 1 } else { 0 }
-  var column = 0, offset = 0
-  for index, source in line {
-    var start = 0
+  var column = 0, offset: i128 = 0
+  for index in first..after {
+    invariant @has_reached(rows, index, 0, row, column, width)
+    invariant text_end > 0 or has_no_letters_below(@moves, rows, @needed_rows)
+    invariant column <= offset <= offset_of(rows, first, index) and (index == first or column > 0)
+    invariant @keeps_cursor(old self, width)
+    invariant if cursor_offset is some(at) {
+      @cursor.column <= width or is_short_of(at, offset, offset_of(rows, first, index))
+    }
+
+    source = rows[index]
+    var start: Size = 0
     while start < source.line_end() {
+      invariant start <= source.line_end() and source.is_boundary(start)
+      invariant @has_reached(rows, index, start, row, column, width)
+      invariant text_end > 0 or has_no_letters_below(@moves, rows, @needed_rows)
+      invariant column <= offset <= offset_of(rows, first, index) + start
+      invariant column > 0 or start < source.line_end()
+      invariant @keeps_cursor(old self, width)
+      invariant if cursor_offset is some(at) {
+        @cursor.column <= width or is_short_of(at, offset, offset_of(rows, first, index) + start)
+      }
+
+      decreases (source.line_end() - start, column)
+
       end = source.fitting_end(start, width - column)
       if end == start {
         // The spaces at the end of a line keep their styles while they fit, but never take a row.
@@ -89,29 +181,44 @@ fn Layout.add_line(edit self, line: [read Row], first: Size, cursor: Position, w
         continue
       }
 
-      @moves.push(Move { source: first + index, start, end, row, column })
+      @moves.push(Move { source: index, start, end, row, column })
+      proof letters_join(source, 0, start, end)
+      proof if text_end <= 0 { blanks_add_nothing(source, start, start, end) }
 
       // A cursor that's between two moves ends up with the second.
       if cursor_offset is some(at) and offset <= at <= offset + end - start {
-        @cursor = Position { column: column + at - offset, row }
+        @cursor = Position { column: column + Int(at - offset), row }
       }
 
       column += end - start
       offset += end - start
       start = end
     }
+
+    proof blanks_add_nothing(source, 0, start, source.cells.size)
   }
 
   if text_end > 0 { @needed_rows = row + 1 }
 }
 
 // Returns the offset at which only spaces remain, and the cursor's offset if it's in the line.
-fn measure(line: [read Row], first: Size, cursor: Position) -> (Int, Int?) {
-  var offset = 0, text_end = 0, cursor_offset: Int? = none
-  for index, row in line {
+fn measure(rows: [Row], first: Size, after: Size, cursor: Position) -> (i128, i128?) {
+  require first < after <= rows.size
+  claim is_blank_past(rows, first, after, result.0)
+  claim if first <= cursor.row < after { result.1 is not none }
+  claim if result.1 is some(at) { 0 <= at <= offset_of(rows, first, after) }
+
+  var offset: i128 = 0, text_end: i128 = 0, cursor_offset: i128? = none
+  for index in first..after {
+    invariant offset == offset_of(rows, first, index) and text_end <= offset + 1
+    invariant is_blank_past(rows, first, index, text_end)
+    invariant if first <= cursor.row < index { cursor_offset is not none }
+    invariant if cursor_offset is some(at) { 0 <= at <= offset }
+
+    row = rows[index]
     row_text_end = row.text_end()
     if row_text_end > 0 { text_end = offset + row_text_end }
-    if first + index == cursor.row { cursor_offset = offset + min(cursor.column, row.line_end()) }
+    if index == cursor.row { cursor_offset = offset + min(cursor.column, row.line_end()) }
     offset += row.line_end()
   }
 

@@ -94,6 +94,8 @@ pub fn Row.line_end(self) -> Size { @cells.size - Int(@cells[@cells.size - 1].ki
 
 // Returns the column from which there are only spaces.
 pub fn Row.text_end(self) -> Size {
+  claim result <= @cells.size and @is_blank_from(result)
+
   if @cells.find_last_where(cell => not cell.is_space()) is some(last) { last + 1 } else { 0 }
 }
 
@@ -120,6 +122,39 @@ pub spec fn Row.text_between(self, start: Int, end: Int) -> [u8] {
   decreases end - start
 
   if end <= start { [] } else { @text_between(start, end - 1) + @text_at(end - 1) }
+}
+
+// What a person sees of a cell that's neither a space nor a gap.
+pub spec data Letter { text: List<u8>, kind: Kind, style: StyleBits }
+
+spec fn is_blank(cell: Cell) -> Bool {
+  cell.kind() == :gap or cell.kind() != :tail and not cell.is_cluster() and cell.code() == ' '
+}
+
+spec fn Row.letter_at(self, column: Int) -> [Letter] {
+  opaque
+
+  cell = @cells.get(column) else return []
+  if is_blank(cell) { return [] }
+  [Letter { text: @text_at(column), kind: cell.kind(), style: cell.style_bits() }]
+}
+
+pub spec fn Row.letters_between(self, start: Int, end: Int) -> [Letter] {
+  decreases end - start
+
+  if end <= start { [] } else { @letters_between(start, end - 1) + @letter_at(end - 1) }
+}
+
+pub spec fn Row.letters(self) -> [Letter] { @letters_between(0, @cells.size) }
+
+// The letters of some rows, in the order that they're read.
+pub spec fn letters_of(rows: [Row]) -> [Letter] {
+  last = rows.last() else return []
+  letters_of(rows[..rows.size - 1]) + last.letters()
+}
+
+pub spec fn Row.is_blank_from(self, column: Int) -> Bool {
+  every i in max(column, 0)..@cells.size { is_blank(@cells[i]) }
 }
 
 // Appends the text of the columns from `start` up to `end`.
@@ -386,6 +421,8 @@ pub fn Row.erase(edit self, start: Size, end: Size, style: StyleBits) {
 pub fn Row.wrap_at(edit self, column: Size) {
   require @cells.size - 1 <= column <= @cells.size
   claim @cells.size == old @cells.size
+  claim @wraps and @is_blank_from(column)
+  claim if (old self).is_boundary(column) { @has_copy(0, old self, 0, column) }
 
   if column < @cells.size {
     @put(column, Cell.of_char(' ', :gap, @cells[column].style_bits()))
@@ -396,10 +433,13 @@ pub fn Row.wrap_at(edit self, column: Size) {
 
 pub fn Row.end_line(edit self) {
   claim @cells.size == old @cells.size
+  claim @letters() == (old self).letters()
 
   edit last = @cells[@cells.size - 1]
   if last.kind() == :gap { last = Cell.blank(last.style_bits()) }
   @wraps = false
+  proof a_copy_has_the_same_letters(self, 0, old self, 0, @cells.size - 1)
+  prove @letter_at(@cells.size - 1) == (old self).letter_at(@cells.size - 1)
 }
 
 // Copies the whole characters of `source` from `start` up to `end`, so that they begin at `column`.
@@ -408,6 +448,8 @@ pub fn Row.copy_from(edit self, column: Size, source: Row, start: Size, end: Siz
   require column + end - start <= @cells.size
   claim @cells.size == old @cells.size
   claim @wraps == old @wraps
+  claim @has_copy(column, source, start, end)
+  claim start == end or @is_kept_outside(old self, column, column + end - start)
   claim if column == start {
     every i in 0..@cells.size {
       if start <= i < end or (old self).matches_at(source, i) { @matches_at(source, i) }
@@ -421,6 +463,15 @@ pub fn Row.copy_from(edit self, column: Size, source: Row, start: Size, end: Siz
   if source.clusters.count() > 0 {
     move_clusters(edit @cells[column..column + count], source.clusters, edit @clusters)
   }
+}
+
+pub spec fn Row.has_copy(self, column: Int, source: Row, start: Int, end: Int) -> Bool {
+  0 <= start
+    and end <= source.cells.size
+    and 0 <= column <= @cells.size - (end - start)
+    and every i in start..end {
+      are_alike(@cells[column + i - start], @clusters, source.cells[i], source.clusters)
+    }
 }
 
 // Copies a range that `next_change` found.

@@ -33,3 +33,31 @@ proof fn ascii_text(row: Row, start: Int, count: Int) {
     prove row.text_at(start + count - 1) == [u8.wrap(u64(cell))]
   }
 }
+
+pub proof fn letters_join(row: Row, start: Int, middle: Int, end: Int) {
+  require start <= middle <= end
+  claim row.letters_between(start, end)
+    == row.letters_between(start, middle) + row.letters_between(middle, end)
+  decreases end - middle
+
+  if middle < end { letters_join(row, start, middle, end - 1) }
+}
+
+pub proof fn blanks_add_nothing(row: Row, start: Int, middle: Int, end: Int) {
+  require start <= middle <= end, row.is_blank_from(middle)
+  claim row.letters_between(start, end) == row.letters_between(start, middle)
+  decreases end - middle
+
+  if middle < end { blanks_add_nothing(row, start, middle, end - 1) }
+}
+
+pub proof fn a_copy_has_the_same_letters(row: Row, column: Int, source: Row, start: Int, end: Int) {
+  require start <= end, row.has_copy(column, source, start, end)
+  claim row.letters_between(column, column + end - start) == source.letters_between(start, end)
+  decreases end - start
+
+  if start < end {
+    a_copy_has_the_same_letters(row, column, source, start, end - 1)
+    prove row.letter_at(column + end - start - 1) == source.letter_at(end - 1)
+  }
+}
