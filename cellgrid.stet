@@ -5,6 +5,9 @@
 
 pub module
 
+// Every index, sum and `require` in the package has to be proved, in code that's added later too.
+must only panic explicitly
+
 import cost
 import ./src/geometry { visible_part }
 import ./src/pieces { Glyph, Pieces }
@@ -137,7 +140,9 @@ fn Screen.write_packed(edit self, text: Str, bits: StyleBits) {
       }
     }
 
-    pieces.skip(rest => @write_in_row(rest, bits))
+    decreases pieces.rest.size
+
+    if pieces.is_between_clusters() { pieces.skip(@write_in_row(pieces.rest, bits)) }
     piece = pieces.next() else return
     match piece {
       :glyph(glyph) => @write_glyph(glyph, bits)
@@ -208,9 +213,11 @@ pub inline fn Screen.write_in(edit self, area: Rect, text: Str, style: Style = S
   @go_on_writing_in(visible, column, text[size..], bits)
 }
 
-// `area` has to be on the screen. The text starts at `column` of its first row.
+// The text starts at `column` of the first row of `area`.
 fn Screen.go_on_writing_in(edit self, area: Rect, column: Size, text: Str, bits: StyleBits) -> Str {
   from text
+  require area.column <= column <= area.column + area.width <= @width
+  require area.row >= 0, area.column >= 0, area.row + area.height <= @height
 
   var pieces = Pieces.new(text)
   (left, right) = (area.column, area.column + area.width)
@@ -232,6 +239,7 @@ fn fill_row(
   edit pieces: Pieces,
   style: StyleBits,
 ) {
+  require left <= start <= right <= row.cells.size
   claim row.cells.size == old row.cells.size
 
   // A wide character that doesn't fit is left whole, for the next row or for the caller.
@@ -246,11 +254,13 @@ fn fill_row(
       column == start and identical(pieces, old pieces) and identical(row, old row)
     }
 
-    pieces.skip(rest => {
-      (size, end) = row.put_text(column, right, rest, style)
+    decreases pieces.rest.size
+
+    if pieces.is_between_clusters() {
+      (size, end) = row.put_text(column, right, pieces.rest, style)
+      pieces.skip(size)
       column = end
-      size
-    })
+    }
 
     if pieces.rest.is_empty() { return }
     var ahead = copy pieces
@@ -275,7 +285,7 @@ fn next_tab_stop(column: Size, width: Size) -> Size { min((column + 1).round_up(
 
 // Moves the cursor past some columns that have to be in one row, and returns where they start.
 fn Screen.advance(edit self, columns: Size) -> Position {
-  require 1 <= columns <= @width
+  require 1 <= columns <= 2
 
   spec from = old @cursor
   claim if from.column + columns <= @width {
@@ -375,6 +385,8 @@ pub fn Screen.clear(edit self, style: Style = Style {}) {
 
 // Keeps a later resize from joining `row` to the one above, once they're no longer one line.
 fn Screen.end_line_above(edit self, row: Size) {
+  require row <= @height
+
   if row > 0 { @ring[@slot(row - 1)].end_line() }
 }
 
@@ -443,6 +455,7 @@ pub fn each_change<E>(before: Screen, after: Screen, visit: fn(Run) fails E) fai
   var search = Position { column: 0, row: 0 }
   while next_change(before, after, edit search) is some(run) {
     invariant has_visited_changes(before, after, search)
+    decreases (after.height - search.row, after.width - search.column)
 
     visit_run(run, visit)
   }
@@ -481,6 +494,7 @@ pub fn diff(before: Screen, after: Screen) -> Patch {
   while next_change(before, after, edit search) is some(run) {
     invariant covers_changes(found, before, after, search)
     invariant every earlier in found { has_a_change(earlier, before, after) }
+    decreases (after.height - search.row, after.width - search.column)
 
     found.push(run)
   }
@@ -524,7 +538,10 @@ pub fn Screen.has_size(self, width: Int, height: Int) -> Bool {
 // Finds the first run at or after `search`, and moves `search` past it.
 fn next_change(before: Screen, after: Screen, edit search: Position) -> Run? {
   from after
+  proved require after.can_resume_at(search)
   claim never allocates
+  claim after.can_resume_at(search)
+  claim result is none or is_passed(old search.column, old search.row, search)
   claim if result is some(run) { after.is_source_of(run) } else { search.row >= after.height }
   claim if result is some(run) { has_a_change(run, before, after) }
   claim if result is some(run) {
@@ -542,6 +559,7 @@ fn next_change(before: Screen, after: Screen, edit search: Position) -> Run? {
   }
 
   while search.row < after.height {
+    invariant after.can_resume_at(search)
     invariant every y in 0..after.height {
       every x in 0..after.width {
         if is_passed(x, y, search) and not is_passed(x, y, old search) {
@@ -561,6 +579,10 @@ fn next_change(before: Screen, after: Screen, edit search: Position) -> Run? {
   }
 
   none
+}
+
+spec fn Screen.can_resume_at(self, search: Position) -> Bool {
+  search.column == 0 or search.row < @height and @line(search.row).is_boundary(search.column)
 }
 
 spec fn is_passed(column: Int, row: Int, search: Position) -> Bool {

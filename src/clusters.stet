@@ -8,6 +8,7 @@ pub type Clusters { buffer: Text = "", ends: List<Size> = [] }
   claim every i in 0..@ends.size {
     @ends[i] <= @buffer.size and (i == 0 or @ends[i - 1] <= @ends[i])
   }
+  claim every end in @ends { @buffer.is_boundary(end) }
   claim every i in 0..@ends.size { is_safe_text(@entry(i)) }
 
 pub fn Clusters.new() -> Clusters { Clusters {} }
@@ -27,6 +28,7 @@ pub fn Clusters.add(edit self, cluster: Str) -> Size {
 }
 
 pub fn Clusters.at(self, index: Size) -> Str {
+  require index < @count()
   claim result.bytes == @entry(index)
 
   start = if index == 0 { 0 } else { @ends[index - 1] }

@@ -52,6 +52,7 @@ pub fn Piece.width(self) -> Size {
 // `oversized` counts the bytes at the start of `rest` that remain of a cluster which is too wide
 // for two cells. Finding that cluster's end again for each of its parts would be quadratic.
 pub type Pieces { pub readonly rest: Str, oversized: Size }
+  claim @rest.is_boundary(@oversized)
 
 pub fn Pieces.new(text: Str) -> Pieces { Pieces { rest: text, oversized: 0 } }
 
@@ -62,10 +63,13 @@ pub spec fn Pieces.is_at_wide(self) -> Bool {
     and is_break(@rest, utf8_width(@rest[0]))
 }
 
-// Lets `write` deal with whole clusters at the start of the rest, and passes over as many bytes as
-// it says.
-pub inline fn Pieces.skip(edit self, write: fn(Str) -> Size) {
-  if @oversized == 0 { @rest = @rest[write(@rest)..] }
+pub fn Pieces.is_between_clusters(self) -> Bool { @oversized == 0 }
+
+// Passes over some whole clusters that the caller has dealt with.
+pub inline fn Pieces.skip(edit self, size: Size) {
+  require @is_between_clusters(), size <= @rest.size, @rest.is_boundary(size)
+
+  @rest = @rest[size..]
 }
 
 pub fn Pieces.next(edit self) -> Piece? {
@@ -103,13 +107,15 @@ pub fn Pieces.next(edit self) -> Piece? {
   }
 
   part = @advance(first_part_size(@rest[..@oversized]))
-  @oversized -= part.size
   cluster_piece(part, unicode.display_width(part))
 }
 
 fn Pieces.advance(edit self, size: Size) -> Str {
+  require @rest.is_boundary(size)
+
   taken = @rest[..size]
   @rest = @rest[size..]
+  @oversized = max(@oversized - size, 0)
   taken
 }
 
@@ -184,8 +190,13 @@ fn glyph_of(cluster: Str, width: Int) -> Glyph {
 
 // Returns the size of what comes before the second character that has a width.
 fn first_part_size(cluster: Str) -> Size {
+  claim cluster.is_boundary(result) and (result > 0 or cluster.is_empty())
+
   var size: Size = 0, has_width = false
   for char in cluster.chars {
+    invariant size <= cluster.size and _rest.bytes == cluster.bytes[size..]
+    invariant size > 0 or not has_width
+
     if unicode.char_width(char) > 0 {
       if has_width { break }
       has_width = true

@@ -299,6 +299,7 @@ pub spec fn Row.holds(self, column: Int, text: [u8], width: Int, style: StyleBit
 }
 
 pub fn Row.put_glyph(edit self, column: Size, glyph: Glyph, style: StyleBits) {
+  require column + glyph.width() <= @cells.size
   proved require glyph.is_safe()
   claim @cells.size == old @cells.size
   claim @holds(column, glyph.text(), glyph.width(), style)
@@ -316,6 +317,7 @@ pub fn Row.put_glyph(edit self, column: Size, glyph: Glyph, style: StyleBits) {
 }
 
 fn Row.put_char(edit self, column: Size, char: Char, is_wide: Bool, style: StyleBits) {
+  require column + Int(is_wide) < @cells.size
   proved require is_safe(Int(char))
   claim @cells.size == old @cells.size
 
@@ -323,6 +325,7 @@ fn Row.put_char(edit self, column: Size, char: Char, is_wide: Bool, style: Style
 }
 
 fn Row.put_cluster(edit self, column: Size, cluster: Str, is_wide: Bool, style: StyleBits) {
+  require column + Int(is_wide) < @cells.size
   proved require is_safe_text(cluster)
   claim @cells.size == old @cells.size
   claim @holds(column, cluster, 1 + Int(is_wide), style)
@@ -476,6 +479,7 @@ pub spec fn Row.has_copy(self, column: Int, source: Row, start: Int, end: Int) -
 
 // Copies a range that `next_change` found.
 pub fn Row.repaint(edit self, source: Row, start: Size, end: Size) {
+  require start <= end <= @cells.size, source.is_boundary(start), source.is_boundary(end)
   claim @cells.size == old @cells.size
   claim every i in 0..@cells.size {
     if start <= i < end or (old self).agrees_at(source, i) { @agrees_at(source, i) }
@@ -604,6 +608,8 @@ fn Row.cut_at(edit self, column: Size) {
 // Overwriting a cell leaves its cluster in the table, so that writes don't have to look at what
 // they replace. Those are dropped here, once the table would have two entries for each column.
 fn Row.make_room_for_clusters(edit self, count: Size) {
+  proved require count <= @cells.size
+  claim @clusters.count() + count <= 2 * @cells.size
   claim @cells.size == old @cells.size
   claim @wraps == old @wraps
   claim every i in 0..@cells.size { @matches_at(old self, i) }
@@ -616,11 +622,15 @@ fn Row.make_room_for_clusters(edit self, count: Size) {
 
 // Points the tagged cells, which refer to `source`, at copies of their clusters in `target`.
 simd fn move_clusters(edit cells: [Cell], source: Clusters, edit target: Clusters) {
+  proved require target.count() + cells.size <= 2 * max_width
+  proved require every cell in cells { not cell.is_cluster() or cell.code() < source.count() }
+  claim target.count() <= old target.count() + cells.size
   claim target.extends(old target)
   claim every i in 0..cells.size { is_moved(cells[i], target, (old cells)[i], source) }
 
   var at: Size = 0
   while at < cells.size {
+    invariant at <= cells.size and target.count() <= old target.count() + at
     invariant every i in 0..at { is_moved(cells[i], target, (old cells)[i], source) }
     invariant every i in at..cells.size { cells[i] == (old cells)[i] }
 

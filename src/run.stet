@@ -11,8 +11,8 @@ pub type Run {
   pub readonly start: Size,
   pub readonly end: Size,
   source: read Row,
-}
-  claim @start < @end and @source.is_boundary(@start) and @source.is_boundary(@end)
+} where start < end <= source.cells.size
+  claim @source.is_boundary(@start) and @source.is_boundary(@end)
 
 // The text of each of the run's cells in turn.
 pub spec fn Run.cell_texts(self) -> [u8] { @source.text_between(@start, @end) }

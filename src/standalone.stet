@@ -87,10 +87,11 @@ pub spec fn is_one_wide_character(text: [u8]) -> Bool {
 // Returns the code, size and `exact_width` of the character that starts at `at`.
 pub inline fn read_char(text: [u8], at: Size) -> (Code, Size, Int) {
   require at < text.size
+  proved require is_utf8(text) and text.is_boundary(at)
   claim 0 <= result.2 <= 2
   claim result.1 == utf8_width(text[at])
-  claim if utf8_whole(text, at) { result.0 == code_at(text, at) }
-  claim if utf8_whole(text, at) { result.2 == standalone_width(result.0) }
+  claim result.0 == code_at(text, at)
+  claim result.2 == standalone_width(result.0)
 
   lead = Int(text[at])
   if lead < 0x80 { return (lead, 1, Int(is_printable(u8(lead)))) }
@@ -127,6 +128,8 @@ const never_joins: List<Bool> =
 
 // Whether it's plain that a standalone character which ends at `at` is a whole cluster.
 pub inline fn is_break(text: [u8], at: Size) -> Bool {
+  proved require is_utf8(text)
+
   at >= text.size or never_joins[text[at]] or read_char(text, at).2 != 0
 }
 
