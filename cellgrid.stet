@@ -202,9 +202,15 @@ spec fn Screen.has_written(self, before: Screen, text: [u8], width: Int, style: 
 pub inline fn Screen.write_in(edit self, area: Rect, text: Str, style: Style = Style {}) -> Str {
   from text
 
+  // An inline function's guards become its caller's, so this one only packs the style.
+  @write_packed_in(area, text, styles.pack(style))
+}
+
+fn Screen.write_packed_in(edit self, area: Rect, text: Str, bits: StyleBits) -> Str {
+  from text
+
   (left, right) = visible_part(area.column, area.width, @width) else return text
   (top, bottom) = visible_part(area.row, area.height, @height) else return text
-  bits = styles.pack(style)
 
   // Most labels are done after this.
   (size, column) = @ring[@slot(top)].put_text(left, right, text, bits)
