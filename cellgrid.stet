@@ -59,6 +59,8 @@ fn is_valid_size(width: Int, height: Int) -> Bool {
 
 // Makes a screen of spaces in the default style, with the cursor at the top left.
 pub fn Screen.new(width: Int, height: Int) -> Screen fails BadSize {
+  claim never panics
+  claim terminates
   claim if 2 <= width <= 1_048_576 and 1 <= height <= 1 << 32 { succeeds }
   claim if succeeds { result.width == width and result.height == height }
 
@@ -88,6 +90,8 @@ spec fn Screen.line(self, row: Int) -> Row {
 
 // Returns the character that covers a cell, or none if the cell is off the screen.
 pub fn Screen.character_at(self, column: Int, row: Int) -> Character? {
+  claim never panics
+  claim terminates
   claim if result is some(character) { is_safe_text(character.text) }
 
   if not (0 <= column < @width and 0 <= row < @height) { return none }
@@ -122,6 +126,8 @@ pub fn Screen.move_to(edit self, column: Size, row: Size) {
 // Writes at the cursor, as a terminal does. Text wraps at the right edge, and the screen scrolls at
 // the bottom. A cluster, such as a letter and its accents, has to arrive in one call.
 pub inline fn Screen.write(edit self, text: Str, style: Style = Style {}) {
+  claim never panics
+  claim terminates
   claim if is_one_wide_character(text) { @has_written(old self, text, 2, styles.pack(style)) }
 
   @write_packed(text, styles.pack(style))
@@ -201,6 +207,8 @@ spec fn Screen.has_written(self, before: Screen, text: [u8], width: Int, style: 
 // and wraps inside it. Returns the text that didn't fit. It never scrolls or moves the cursor.
 pub inline fn Screen.write_in(edit self, area: Rect, text: Str, style: Style = Style {}) -> Str {
   from text
+  claim never panics
+  claim terminates
 
   // An inline function's guards become its caller's, so this one only packs the style.
   @write_packed_in(area, text, styles.pack(style))
@@ -328,6 +336,8 @@ fn Screen.next_row(edit self) {
 // Gives each character in `area` the parts of `style` that `mask` chooses. A double-width character
 // counts if either half is in it.
 pub fn Screen.restyle(edit self, area: Rect, style: Style, mask: Mask) {
+  claim never panics
+  claim terminates
   claim @has_text_of(old self)
   claim @is_restyle_of(old self, area, styles.pack(style), styles.pack_mask(mask), @height)
 
@@ -376,6 +386,9 @@ spec fn Screen.has_text_of(self, other: Screen) -> Bool {
 
 // Fills `area` with spaces. A double-width character that's half in it becomes two spaces.
 pub fn Screen.erase(edit self, area: Rect, style: Style = Style {}) {
+  claim never panics
+  claim terminates
+
   (left, right) = visible_part(area.column, area.width, @width) else return
   (top, bottom) = visible_part(area.row, area.height, @height) else return
   bits = styles.pack(style)
@@ -405,6 +418,8 @@ pub fn Screen.scroll(edit self, count: Int, style: Style = Style {}) {
 // Like `scroll`, for just the rows from `top` up to but not including `bottom`.
 pub fn Screen.scroll_rows(edit self, top: Size, bottom: Size, count: Int, style: Style = Style {}) {
   require top <= bottom <= @height
+  claim never panics
+  claim terminates
 
   distance = count.clamp(top - bottom, bottom - top).abs()
   if distance == 0 { return }
@@ -428,6 +443,8 @@ pub fn Screen.scroll_rows(edit self, top: Size, bottom: Size, count: Int, style:
 // Returns how many rows had to be dropped, not counting blank ones below the text and the cursor.
 // They go from the top, as far as the cursor's row, and then from the bottom.
 pub fn Screen.resize(edit self, width: Int, height: Int) -> Size fails BadSize {
+  claim never panics
+  claim terminates
   claim if succeeds { @has_size(width, height) } else { identical(self, old self) }
   claim if 2 <= width <= 1_048_576 and 1 <= height <= 1 << 32 { succeeds }
 
@@ -487,6 +504,8 @@ pub type Patch { pub readonly runs: List<Run>, pub readonly is_resize: Bool, aft
 // Like `each_change`, but collects the runs. Their list is all that it allocates.
 pub fn diff(before: Screen, after: Screen) -> Patch {
   from after
+  claim never panics
+  claim terminates
   claim identical(result.after, after)
   claim result.is_resize == not before.has_size(after.width, after.height)
   claim covers_changes(result.runs, before, after, Position { column: 0, row: after.height })
@@ -511,6 +530,8 @@ pub fn diff(before: Screen, after: Screen) -> Patch {
 // Turns the older of a patch's two frames into the newer.
 pub fn Screen.apply(edit self, patch: Patch) {
   require patch.is_resize or @has_size(patch.after.width, patch.after.height)
+  claim never panics
+  claim terminates
   claim @has_size(patch.after.width, patch.after.height) and @cursor == patch.after.cursor
   claim @is_repaint_of(old self, patch, patch.runs.size)
 

@@ -6,6 +6,7 @@ import ./src/run as runs
 
 // Applying the reported runs to the old frame gives exactly the new one.
 pub fn catch_up(edit frame: Screen, after: Screen) {
+  claim never panics
   claim frame.has_size(after.width, after.height) and frame.cursor == after.cursor
   claim every row in 0..after.height {
     every column in 0..after.width { frame.agrees_at(after, column, row) }
@@ -26,6 +27,8 @@ pub fn count_changes(before: Screen, after: Screen) -> Int {
 // A painter is given each cell that changed, and nothing in a row that didn't.
 pub fn is_repainted(before: Screen, after: Screen, column: Size, row: Size) -> Bool {
   require column < after.width, row < after.height
+  claim never panics
+  claim terminates
   claim result or before.agrees_at(after, column, row)
   claim if result {
     any x in 0..after.width { not before.agrees_at(after, x, row) }
@@ -53,6 +56,8 @@ pub fn is_repainted(before: Screen, after: Screen, column: Size, row: Size) -> B
 
 // A painter that reads a run span by span gets all of its text, once and in order.
 pub fn read_by_spans(run: Run) -> Text {
+  claim never panics
+  claim terminates
   claim result.bytes == run.cell_texts()
 
   var out = ""

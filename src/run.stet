@@ -27,6 +27,8 @@ pub fn Run.text(self) -> Text {
 
 // Appends the run's text to a buffer that the caller can reuse.
 pub fn Run.add_text(self, edit out: Text) {
+  claim never panics
+  claim terminates
   claim out.bytes == old out.bytes + @cell_texts() and is_safe_text(@cell_texts())
 
   proof text_is_safe(@source, @start, @end)
