@@ -59,3 +59,16 @@ test "a run splits into spans of one style" {
 
   expect spans == [(0, "ab", Style {}), (2, "日c", bold), (5, "d", Style {})]
 }
+
+data Closed {}
+
+test "a painter that fails isn't called again, and its caller gets the failure" {
+  var after = written(8, 2, "ab"), painted = ""
+  after.write("cd ef\ngh", Style { bold: true })
+  expect each_change(Screen.new(8, 2), after, run => run.each_span((span, _) => {
+    span.add_text(edit painted)
+    if painted.size > 0 { fail Closed {} }
+  })) fails Closed {}
+
+  expect painted == "ab"
+}
