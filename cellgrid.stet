@@ -518,7 +518,6 @@ pub fn diff(before: Screen, after: Screen) -> Patch {
   var found = List<Run>(), search = Position { column: 0, row: 0 }
   while next_change(before, after, edit search) is some(run) {
     invariant covers_changes(found, before, after, search)
-    invariant every earlier in found { has_a_change(earlier, before, after) }
     decreases (after.height - search.row, after.width - search.column)
 
     found.push(run)

@@ -42,10 +42,6 @@ pub fn is_repainted(before: Screen, after: Screen, column: Size, row: Size) -> B
       is_given or before.agrees_at(after, column, row)
     }
 
-    invariant if is_given {
-      any x in 0..after.width { not before.agrees_at(after, x, row) }
-    }
-
     if run.row == row and run.start <= column < run.end { is_given = true }
     spec last_row = run.row
     spec last_end = run.end
@@ -63,6 +59,7 @@ pub fn read_by_spans(run: Run) -> Text {
   var out = ""
   spec var reached = run.start
   run.each_span((span, _) => {
+    // The spans so far have given the run's text up to `reached`.
     invariant run.start <= reached <= run.end and out.bytes == runs.text_up_to(run, reached)
 
     span.add_text(edit out)

@@ -129,8 +129,6 @@ inline fn first_common_cluster(text: Str) -> (Size, Int)? {
   (code, first_size, width) = read_char(text, 0)
   var size = first_size
   if is_flag_letter(code) and size < text.size and is_flag_letter(read_char(text, size).0) {
-    proof one_more_is_safe(text, 0)
-    proof one_more_is_safe(text, 4)
     return if is_break(text, 8) { (8, 2) } else { none }
   }
 
@@ -181,6 +179,7 @@ fn glyph_of(cluster: Str, width: Int) -> Glyph {
   claim result.text() == cluster.bytes and (result.width() == 2) == (width == 2)
 
   if cluster.chars.first() is some(char) and char.utf8_size() == cluster.size {
+    // Encoding the character again gives the same bytes.
     proof one_char(cluster, char)
     return :char(char, width == 2)
   }
@@ -195,7 +194,6 @@ fn first_part_size(cluster: Str) -> Size {
   var size: Size = 0, has_width = false
   for char in cluster.chars {
     invariant size <= cluster.size and _rest.bytes == cluster.bytes[size..]
-    invariant size > 0 or not has_width
 
     if unicode.char_width(char) > 0 {
       if has_width { break }

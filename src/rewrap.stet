@@ -29,7 +29,6 @@ pub fn plan(rows: [Row], cursor: Position, width: Width) -> Layout {
     invariant layout.has_placed(rows, if is_same_width { index } else { first }, width)
     invariant if is_same_width { layout.moves.size == index }
     invariant if is_same_width or cursor.row < first { layout.cursor.column <= width }
-    invariant layout.cursor.row <= max(cursor.row, layout.moves.size)
 
     // At the same width, each row stays just as it is.
     if row.cells.size == width {
@@ -100,11 +99,7 @@ inline fn add_blank_rows(edit rows: List<Row>, height: Size, width: Width) {
   claim has_more_blank_rows(rows, old rows, width)
   claim letters_of(rows) == letters_of(old rows)
 
-  while rows.size < height {
-    invariant has_more_blank_rows(rows, old rows, width)
-
-    rows.push(Row.new(width))
-  }
+  while rows.size < height { rows.push(Row.new(width)) }
 
   proof blank_rows_add_nothing(rows, old rows.size)
 }
@@ -211,9 +206,6 @@ fn measure(rows: [Row], first: Size, after: Size, cursor: Position) -> (i128, i1
   var offset: i128 = 0, text_end: i128 = 0, cursor_offset: i128? = none
   for index in first..after {
     invariant offset == offset_of(rows, first, index) and text_end <= offset + 1
-    invariant is_blank_past(rows, first, index, text_end)
-    invariant if first <= cursor.row < index { cursor_offset is not none }
-    invariant if cursor_offset is some(at) { 0 <= at <= offset }
 
     row = rows[index]
     row_text_end = row.text_end()

@@ -164,8 +164,8 @@ pub simd fn Row.add_text(self, start: Size, end: Size, edit out: Text) {
 
   var at = start
   while at < end {
-    invariant start <= at <= end
-    invariant out.bytes == old out.bytes + @text_between(start, at)
+    // Whichever way each stretch was read, it gave what the plain way does.
+    invariant start <= at <= end and out.bytes == old out.bytes + @text_between(start, at)
 
     if @cells[at].is_ascii() and at + block_size <= @cells.size {
       count = add_ascii(@cells[at..at + block_size], end - at, edit out)
@@ -196,7 +196,6 @@ inline fn Row.add_up_to_ascii(self, start: Size, end: Size, edit out: Text) -> S
 
   var at = start
   loop {
-    invariant start <= at < end
     invariant out.bytes == old out.bytes + @text_between(start, at)
 
     cell = @cells[at]
@@ -241,7 +240,6 @@ pub simd fn Row.style_end(self, start: Size, end: Size) -> Size {
   var at = start + 1
   while at < end and at + block_size <= @cells.size {
     invariant start < at <= @cells.size and @cells[at - 1].style_bits() == style
-    invariant every i in start..at { @cells[i].style_bits() == style }
 
     others = masks.bitmask_x16(k => @cells[at + k].style_bits() != style)
     if others != 0 { return min(at + others.trailing_zeros(), end) }
@@ -309,10 +307,7 @@ pub fn Row.put_glyph(edit self, column: Size, glyph: Glyph, style: StyleBits) {
     :char(char, is_wide) => @put_char(column, char, is_wide, style)
     :cluster(cluster, is_wide) => @put_cluster(column, cluster, is_wide, style)
     // Unicode's way to show an accent by itself is to put it on a no-break space.
-    :lone_marks(marks) => {
-      proof safe_texts_join("\u{a0}", marks)
-      @put_cluster(column, "\u{a0}{marks}", false, style)
-    }
+    :lone_marks(marks) => @put_cluster(column, "\u{a0}{marks}", false, style)
   }
 }
 
@@ -529,7 +524,6 @@ pub simd fn Row.next_change(self, before: Row, column: Size) -> (Size, Size)? {
     end += 1
   }
 
-  prove not before.agrees_at(self, if start < limit { start } else { width - 1 })
   @whole_characters(start, end)
 }
 

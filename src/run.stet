@@ -42,6 +42,7 @@ pub fn Run.each_span<E>(self, visit: fn(Run, Style) fails E) fails E {
 
   var start = @start
   while start < @end {
+    // Each span starts where the last one ended.
     invariant @is_visited_up_to(start)
     decreases @end - start
 

@@ -21,9 +21,6 @@ pub spec fn is_safe_text(text: [u8]) -> Bool {
 pub proof fn safe_texts_join(first: [u8], second: [u8]) {
   require is_safe_text(first), is_safe_text(second)
   claim is_safe_text(first + second)
-
-  utf8_join(first, second)
-  utf8_chars_join(first, second)
 }
 
 pub proof fn one_more_is_safe(text: [u8], at: Int) {
@@ -34,15 +31,9 @@ pub proof fn one_more_is_safe(text: [u8], at: Int) {
   claim text.is_boundary(next) and is_safe_text(text[..next])
 
   next_char(text, 0, at)
-  utf8_part(text, 0, next)
 }
 
 pub proof fn printable_is_safe(text: Str) {
   require not text.chars.any(char => char.is_unsafe_to_print())
   claim is_safe_text(text)
-
-  spec chars = text.char_list()
-  prove every i in 0..chars.size {
-    is_safe(Int(chars[i])) and utf8_chars(text)[i] == Int(chars[i])
-  }
 }

@@ -153,9 +153,6 @@ pub inline fn put_standalone(
   spec job = Job { text, style, before: cells, start }
   var at: Size = 0, column = start
   while at < text.size and column < limit {
-    invariant start <= column <= limit
-    invariant at <= text.size
-    invariant if start + standalone_width(code_at(text, 0)) > limit { at == 0 and column == start }
     invariant job.has_reached(cells, at, column)
 
     spec earlier = cells
@@ -173,6 +170,7 @@ pub inline fn put_standalone(
         at += 8
         column += 8
         while at + 32 < text.size and column + 32 <= limit and is_plain_block(text[at..at + 33]) {
+          // Each block takes the same job further.
           invariant job.has_reached(cells, at, column)
 
           spec before_block = cells
@@ -391,8 +389,6 @@ inline fn put_one(edit cells: [Cell], column: Size, code: Code, width: Int, styl
     cells[column] = Cell.of_code(code, :wide, style)
     cells[column + 1] = cells[column].tail()
   }
-
-  prove cells[column..column + width] == cells_of_char(code, style)
 }
 
 inline fn put_block(edit cells: [Cell], column: Size, text: [u8], style: StyleBits) {

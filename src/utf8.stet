@@ -11,9 +11,7 @@ pub proof fn chars_join(text: [u8], start: Int, middle: Int, end: Int) {
   claim utf8_chars(text[start..end])
     == utf8_chars(text[start..middle]) + utf8_chars(text[middle..end])
 
-  utf8_part(text, start, middle)
   utf8_chars_join(text[start..middle], text[middle..end])
-  prove text[start..end] == text[start..middle] + text[middle..end]
 }
 
 pub proof fn next_char(text: [u8], start: Int, at: Int) {
@@ -23,9 +21,7 @@ pub proof fn next_char(text: [u8], start: Int, at: Int) {
   claim utf8_whole(text, at) and text.is_boundary(next)
   claim utf8_chars(text[start..next]) == utf8_chars(text[start..at]) + [code_at(text, at)]
 
-  prove utf8_whole(text, at) and text.is_boundary(next)
   chars_join(text, start, at, next)
-  prove utf8_chars(text[at..next]) == [code_at(text, at)]
 }
 
 pub proof fn one_char(text: [u8], char: Char) {

@@ -142,8 +142,6 @@ proof fn letters_are_appended(move: Move, source: Row, before: Row, after: Row) 
   claim after.letters() == before.letters() + source.letters_between(move.start, move.end)
 
   blanks_add_nothing(before, 0, move.column, before.cells.size)
-  blanks_add_nothing(after, 0, move.next_column(), after.cells.size)
   letters_join(after, 0, move.column, move.next_column())
   a_copy_has_the_same_letters(after, 0, before, 0, move.column)
-  a_copy_has_the_same_letters(after, move.column, source, move.start, move.end)
 }

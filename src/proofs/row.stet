@@ -25,13 +25,7 @@ proof fn ascii_text(row: Row, start: Int, count: Int) {
   claim row.text_between(start, start + count) == low_bytes(row.cells[start..start + count])
   decreases count
 
-  if count > 0 {
-    ascii_text(row, start, count - 1)
-    spec cell = row.cells[start + count - 1]
-    prove not cell.is_cluster() and cell.kind() == :narrow
-    prove cell.code() < 0x80 and cell.code() == u8.wrap(u64(cell))
-    prove row.text_at(start + count - 1) == [u8.wrap(u64(cell))]
-  }
+  if count > 0 { ascii_text(row, start, count - 1) }
 }
 
 pub proof fn letters_join(row: Row, start: Int, middle: Int, end: Int) {
@@ -58,6 +52,5 @@ pub proof fn a_copy_has_the_same_letters(row: Row, column: Int, source: Row, sta
 
   if start < end {
     a_copy_has_the_same_letters(row, column, source, start, end - 1)
-    prove row.letter_at(column + end - start - 1) == source.letter_at(end - 1)
   }
 }

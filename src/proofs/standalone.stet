@@ -57,7 +57,6 @@ proof fn one_more(job: Job, earlier: [Cell], cells: [Cell], at: Int, column: Int
   require is_typeset(cells, earlier, column, end, [code_at(job.text, at)], job.style)
   claim job.has_reached(cells, at + utf8_width(job.text[at]), end)
 
-  next_char(job.text, at, at)
   more_text(job, earlier, cells, at, column, at + utf8_width(job.text[at]), end)
 }
 
@@ -103,8 +102,6 @@ proof fn typeset_joins(
   require is_typeset(cells, earlier, middle, end, second, style)
   claim is_typeset(cells, before, start, end, first + second, style)
 
-  prove cells[start..end] == earlier[start..middle] + cells[middle..end]
-
   cells_join(first, second, style)
 }
 
@@ -125,7 +122,6 @@ proof fn narrow_is_typeset(
   claim is_typeset(cells, before, start, start + codes.size, codes, style)
 
   narrow_cells(cells[start..start + codes.size], codes, style)
-  prove every i in start..start + codes.size { is_narrow(cells[i], codes[i - start], style) }
 }
 
 proof fn narrow_cells(cells: [Cell], codes: [Int], style: StyleBits) {
@@ -172,7 +168,6 @@ proof fn symbol_chars(text: [u8], at: Int, codes: [u32]) {
     spec last = codes.size - 1
     symbol_chars(text, at, codes[..last])
     next_char(text, at, at + 3 * last)
-    prove code_at(text, at + 3 * last) == codes[last]
   }
 }
 
@@ -184,6 +179,4 @@ pub proof fn one_wide_character(text: [u8], style: StyleBits) {
   claim every at in 1..text.size { not text.is_boundary(at) }
   claim cells_of(utf8_chars(text), style)
     == [Cell.of_code(code, :wide, style), Cell.of_char(' ', :tail, style)]
-
-  prove utf8_chars(text) == [code]
 }
