@@ -106,6 +106,7 @@ pub fn Screen.character_at(self, column: Int, row: Int) -> Character? {
 // Returns all of a row's cells, to read or paint.
 pub fn Screen.row(self, row: Size) -> Run {
   require row < @height
+  claim @is_source_of(result) and result.row == row and result.start == 0 and result.end == @width
 
   runs.whole_row(@ring[@slot(row)], row)
 }
@@ -398,6 +399,9 @@ pub fn Screen.erase(edit self, area: Rect, style: Style = Style {}) {
 
 // Erases the whole screen, and moves the cursor to the top left.
 pub fn Screen.clear(edit self, style: Style = Style {}) {
+  claim never panics
+  claim terminates
+
   @erase(Rect { column: 0, row: 0, width: @width, height: @height }, style)
   @move_to(0, 0)
 }
@@ -412,6 +416,9 @@ fn Screen.end_line_above(edit self, row: Size) {
 // Moves the text up by `count` rows, or down if it's negative. Rows that leave are dropped, and
 // those that come in are spaces in `style`. The cursor stays where it is.
 pub fn Screen.scroll(edit self, count: Int, style: Style = Style {}) {
+  claim never panics
+  claim terminates
+
   @scroll_rows(0, @height, count, style)
 }
 
@@ -552,6 +559,9 @@ pub fn Screen.apply(edit self, patch: Patch) {
 // Screens are equal if their cells, line ends and cursors are, however they came to be that way.
 Screen is Equal {
   fn equals(self, other: Screen) -> Bool {
+    claim never panics
+    claim terminates
+
     var search = Position { column: 0, row: 0 }
     @cursor == other.cursor and next_change(self, other, edit search) is none
   }

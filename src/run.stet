@@ -18,6 +18,8 @@ pub type Run {
 pub spec fn Run.cell_texts(self) -> [u8] { @source.text_between(@start, @end) }
 
 pub fn Run.text(self) -> Text {
+  claim never panics
+  claim terminates
   claim result.bytes == @cell_texts() and is_safe_text(result)
 
   var text = ""
