@@ -12,12 +12,15 @@
 4. Comparing frames allocates nothing for rows that didn't change.
 5. Resizing never loses, reorders or restyles my text while the screen has room for it.
 6. A cell is eight bytes, and gives back the character, colors and styles that I put in it.
+7. No text that I write can send commands to the terminal.
+8. If I paint each span of each run, I've painted every cell that changed, with its own text and style.
+9. A valid call never panics or hangs.
 
 ## Other rules
 - Widths are those of Stet's `unicode.display_width`. Characters of ambiguous width take one column.
 - Lines wrap between characters, and not between words.
 - A line feed goes to the start of the next row, and a carriage return to the start of this one. A tab moves to the next multiple of eight columns, or to the edge, and erases nothing.
-- Any other control character is shown as U+FFFD, so text can't send commands to the terminal.
+- Any other control character is shown as U+FFFD.
 - An invisible character that's no part of a cluster, such as a zero-width space or a direction mark, is left out.
 - Clusters aren't joined across two writes. An accent with no letter before it takes a cell, on a no-break space.
 - A cluster of more than two columns, as some Indic syllables are, is split before each character that has a width.
