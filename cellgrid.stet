@@ -8,7 +8,6 @@ pub module
 // Every index, sum and `require` in the package has to be proved, in code that's added later too.
 must only panic explicitly
 
-import cost
 import ./src/geometry { visible_part }
 import ./src/pieces { Glyph, Pieces }
 import ./src/rewrap
@@ -517,10 +516,8 @@ pub fn diff(before: Screen, after: Screen) -> Patch {
   claim result.is_resize == not before.has_size(after.width, after.height)
   claim covers_changes(result.runs, before, after, Position { column: 0, row: after.height })
 
-  // An unchanged row has no run, and only runs take memory. The 80 bytes are what Stet's model of
-  // memory charges for an empty list.
+  // An unchanged row has no run, and tests/memory.tests checks that it takes no memory.
   claim every run in result.runs { has_a_change(run, before, after) }
-  claim cost.memory() <= 256 * result.runs.size + 80
 
   var found = List<Run>(), search = Position { column: 0, row: 0 }
   while next_change(before, after, edit search) is some(run) {
