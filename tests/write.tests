@@ -19,6 +19,11 @@ test "a wide character that doesn't fit moves to the next row" {
   expect picture(written(2, 1, "a日")) == "日|"
 }
 
+test "an emoji stays whole when a mark after it takes a column of its own" {
+  expect picture(written(4, 2, "abc🇯🇵ﾞ")) == "abc >🇯🇵ﾞ |"
+  expect picture(written(4, 2, "a👍🏽ﾞ")) == "a👍🏽ﾞ|    |"
+}
+
 test "the cell that a wide character skips is blanked, with any character that it was half of" {
   var screen = written(4, 2, "日本")
   screen.move_to(3, 0)
