@@ -23,7 +23,7 @@
 - Any other control character is shown as U+FFFD.
 - An invisible character that's no part of a cluster, such as a zero-width space or a direction mark, is left out.
 - Clusters aren't joined across two writes. An accent with no letter before it takes a cell, on a no-break space.
-- A cluster of more than two columns, as some Indic syllables are, is split before each character that has a width.
+- A cluster of more than two columns, as some Indic syllables are, is split before each character that has a width, but never inside a flag or another emoji. An emoji joins at most four pictures.
 - Overwriting or erasing half of a double-width character turns the other half into a space, in the style that it had.
 - The cell that `write` skips before a double-width character is blanked, and isn't text to a resize. `write_in` leaves such a cell as it was.
 - Spaces at the end of a line aren't text to a resize, unless they come before the cursor. They keep their styles as far as they fit, and never take a new row. New cells have the default style.

@@ -187,8 +187,37 @@ fn glyph_of(cluster: Str, width: Int) -> Glyph {
   :cluster(cluster, width == 2)
 }
 
-// Returns the size of what comes before the second character that has a width.
+// Returns the size of the first part of a cluster that's too wide for two cells. That's a letter,
+// or as many as make one emoji.
 fn first_part_size(cluster: Str) -> Size {
+  claim cluster.is_boundary(result) and (result > 0 or cluster.is_empty())
+
+  var size = first_letter_size(cluster)
+  if not starts_with_emoji(cluster) { return size }
+  while starts_with_emoji(cluster[size..]) {
+    decreases cluster.size - size
+
+    longer = size + first_letter_size(cluster[size..])
+    if unicode.display_width(cluster[..longer]) > 2 { break }
+    size = longer
+  }
+
+  size
+}
+
+// The first and last code point of each range. Skin tones and the letters of flags count.
+const emoji_ranges: List<Int> = unicode.property_ranges("Emoji") else panic("Unicode has emoji")
+
+fn starts_with_emoji(text: Str) -> Bool {
+  char = text.chars.first() else return false
+
+  // Outside every range, an even number of those ends are below the character.
+  below = emoji_ranges.partition_point(code => code < Int(char))
+  below % 2 == 1 or emoji_ranges.get(below) == Int(char)
+}
+
+// Returns the size of what comes before the second character that has a width.
+fn first_letter_size(cluster: Str) -> Size {
   claim cluster.is_boundary(result) and (result > 0 or cluster.is_empty())
 
   var size: Size = 0, has_width = false

@@ -34,6 +34,8 @@ fn write_enormous_clusters() {
   check(screen.character_at(0, 0)?.text == accented, "a million accents share a cell")
   screen.write("\u{1100}".repeat(1_000_000))
   check(screen.row(1).text() == "\u{1100}\u{1100} ", "a cluster that's too wide is wrapped")
+  screen.write("\n" + "👩\u{200d}".repeat(1_000_000) + "🚀")
+  check(screen.character_at(0, 1)?.text == "🚀", "a chain of pictures is wrapped")
 }
 
 fn main() {

@@ -12,8 +12,11 @@ table Picture | text: Str {
   england     | "🏴\u{e0067}\u{e0062}\u{e0065}\u{e006e}\u{e0067}\u{e007f}"
 }
 
+// `display_width` takes up to four joined pictures for one emoji, which is as many as a family has.
+type MorePictures = List<Picture> where it.size <= 3
+
 // Each of these is one character of two columns.
-type Emoji = flag | keycap | joined(Picture, List<Picture>)
+type Emoji = flag | keycap | joined(Picture, MorePictures)
 
 fn Emoji.text(self) -> Text {
   match self {
@@ -52,4 +55,11 @@ test "an emoji is one double-width character, whatever marks follow it" (
   var line = Screen.new(marks.size + 6, 1)
   line.write(text)
   expect line.cursor.column == unicode.display_width(text)
+}
+
+test "a chain of more than four pictures is split into emoji of four" {
+  four = "👩\u{200d}".repeat(4)
+  var screen = Screen.new(6, 1)
+  screen.write("{four}{four}🚀")
+  expect screen.cursor.column == 6 and screen.character_at(4, 0)?.text == "🚀"
 }

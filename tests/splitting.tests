@@ -11,7 +11,7 @@ pub fn split(text: Str, style: Style) -> List<(Text, Letter)> {
   var parts = List<(Text, Letter)>()
   for cluster in unicode.graphemes(text) {
     is_whole = cluster != "\r\n" and unicode.display_width(cluster) <= 2
-    for part in if is_whole { [copy cluster] } else { cut_up(cluster) } {
+    for part in if is_whole { [copy cluster] } else { join_emoji(cut_up(cluster)) } {
       (shown, width) = shown_as(part)
       parts.push((copy part, Letter { text: shown, width, style }))
     }
@@ -31,6 +31,30 @@ fn cut_up(cluster: Str) -> List<Text> {
   }
 
   parts
+}
+
+const emoji_ranges: List<Int> = unicode.property_ranges("Emoji") else panic("no such property")
+
+fn is_emoji(part: Str) -> Bool {
+  code = Int(part.char_list()[0])
+  emoji_ranges.chunks(2).any(range => range[0] <= code <= range[1])
+}
+
+// Undoes the cuts that were inside an emoji.
+fn join_emoji(parts: [Text]) -> List<Text> {
+  var joined = List<Text>()
+  for part in parts {
+    if edit joined.last() is some(last)
+        and is_emoji(last)
+        and is_emoji(part)
+        and unicode.display_width(last + part) <= 2 {
+      last.add(part)
+    } else {
+      joined.push(part)
+    }
+  }
+
+  joined
 }
 
 fn shown_as(part: Str) -> (Text, Int) {
