@@ -13,7 +13,7 @@
 5. Resizing never loses, reorders or restyles my text while the screen has room for it.
 6. A cell is eight bytes, and gives back the character, colors and styles that I put in it.
 7. No text that I write can send commands to the terminal.
-8. If I paint each span of each run, I've painted every cell that changed, with its own text and style.
+8. If I paint each span of each run, I've painted every cell that changed, with its own text and style. A span's text takes just its columns.
 9. A valid call never panics or hangs.
 
 ## Other rules

@@ -2,6 +2,7 @@
 
 import cellgrid { Character, Mask, Position, Rect, Run, Screen, Style, diff, each_change }
 import random
+import unicode
 import ./model { Letter, Model }
 import ./splitting { any_text, split }
 
@@ -146,6 +147,7 @@ data Span { start: Int, end: Int, text: Text, style: Style }
 fn spans_of(run: Run) -> List<Span> {
   var spans = List<Span>()
   run.each_span((span, style) => {
+    expect unicode.display_width(span.text()) == span.end - span.start
     spans.push(Span { start: span.start, end: span.end, text: span.text(), style })
   })
 

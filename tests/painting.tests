@@ -1,0 +1,55 @@
+// A terminal isn't given cells. It's given their text, and splits that into characters again.
+
+import cellgrid { Screen }
+import unicode
+
+fn flag_columns(characters: [Text]) -> List<Int> {
+  var columns = List<Int>(), column = 0
+  for text in characters {
+    if text.char_list().count(char => char is '🇦'..='🇿') == 2 { columns.push(column) }
+    column += unicode.display_width(text)
+  }
+
+  columns
+}
+
+// Printing the row takes just its columns, and shows just the flags that are in its cells.
+fn expect_faithful(screen: Screen) {
+  printed = screen.row(0).text()
+  expect unicode.display_width(printed) == screen.width
+
+  var characters = List<Text>()
+  for column in 0..screen.width {
+    if screen.character_at(column, 0) is some(character) and character.column == column {
+      expect unicode.display_width(character.text) == character.width
+      characters.push(character.text)
+    }
+  }
+
+  expect flag_columns(unicode.graphemes(printed).map(text => copy text)) == flag_columns(characters)
+}
+
+// A character of each kind that joins others or is joined, and a | that starts another write.
+const joiners = "|a#❤👩🏽🇫ﾞ\u{200d}\u{200b}\u{fe0f}\u{301}\u{93f}"
+
+fn written_in_parts(text: Str) -> Screen {
+  var screen = Screen.new(2 + 2 * text.char_count(), 1)
+  for part in text.split('|') { screen.write(part) }
+  screen
+}
+
+test "any four characters are printed as the cells that they were put in" {
+  set_time_limit(120s)
+  for a in joiners.chars {
+    for b in joiners.chars {
+      for c in joiners.chars {
+        for d in joiners.chars { expect_faithful(written_in_parts("{a}{b}{c}{d}")) }
+      }
+    }
+  }
+}
+
+test "longer texts are too" (picks: List<u8>) {
+  chars = joiners.char_list()
+  expect_faithful(written_in_parts(picks.map(pick => "{chars[Int(pick) % chars.size]}").join("")))
+}
