@@ -23,6 +23,7 @@
 - Any other control character is shown as U+FFFD.
 - An invisible character that's no part of a cluster, such as a zero-width space or a direction mark, is left out.
 - Clusters aren't joined across two writes. An accent with no letter before it takes a cell, on a no-break space.
+- A piece of an emoji, such as a lone skin tone or flag letter, or a picture that ends in a joiner, reads back with a zero-width space, on the side where a terminal would join it to another cell.
 - A cluster of more than two columns, as some Indic syllables are, is split before each character that has a width, but never inside a flag or another emoji. An emoji joins at most four pictures.
 - Overwriting or erasing half of a double-width character turns the other half into a space, in the style that it had.
 - The cell that `write` skips before a double-width character is blanked, and isn't text to a resize. `write_in` leaves such a cell as it was.

@@ -8,13 +8,16 @@ import ./utf8 { code_at, one_char }
 pub type Glyph =
   | char(Char, Bool)  // The Bool says that it's double-width.
   | cluster(Str, Bool)
-  | lone_marks(Str)  // Accents with no letter before them, which take one column.
+  | lone_marks(Str)         // Accents with no letter before them, which take one column.
+  | emoji_start(Str, Bool)  // A piece of an emoji, which has to be kept from the cell after it.
+  | emoji_end(Str, Bool)    // One that has to be kept from the cell before it.
 
 pub type Piece = glyph(Glyph) | tab | line_feed | carriage_return | invisible
 
 pub fn Glyph.width(self) -> Size {
   match self {
     :char(_, is_wide) | :cluster(_, is_wide) => 1 + Int(is_wide)
+    :emoji_start(_, is_wide) | :emoji_end(_, is_wide) => 1 + Int(is_wide)
     :lone_marks(_) => 1
   }
 }
@@ -25,12 +28,17 @@ pub spec fn Glyph.text(self) -> [u8] {
     :char(char, _) => utf8_of(Int(char))
     :cluster(cluster, _) => cluster.bytes
     :lone_marks(marks) => "\u{a0}".bytes + marks.bytes
+    :emoji_start(text, _) => text.bytes + "\u{200b}".bytes
+    :emoji_end(text, _) => "\u{200b}".bytes + text.bytes
   }
 }
 
-// A glyph is the text that it was made from, unless that had to be replaced or given a base.
+// A glyph is the text that it was made from, unless that had to be replaced or given a space.
 spec fn Glyph.stands_for(self, source: [u8]) -> Bool {
-  if self is :lone_marks(marks) { return marks.bytes == source }
+  if self is :lone_marks(text) | :emoji_start(text, _) | :emoji_end(text, _) {
+    return text.bytes == source
+  }
+
   @text() == source or self == :char(replacement, false)
 }
 
@@ -38,6 +46,7 @@ pub spec fn Glyph.is_safe(self) -> Bool {
   match self {
     :char(char, _) => is_safe(Int(char))
     :cluster(text, _) | :lone_marks(text) => is_safe_text(text)
+    :emoji_start(text, _) | :emoji_end(text, _) => is_safe_text(text)
   }
 }
 
@@ -171,7 +180,28 @@ fn cluster_piece(cluster: Str, width: Int) -> Piece {
   }
 
   proof printable_is_safe(cluster)
-  if width == 0 { :glyph(:lone_marks(cluster)) } else { :glyph(glyph_of(cluster, width)) }
+  if width == 0 { return :glyph(:lone_marks(cluster)) }
+  if could_end_emoji(cluster) { return :glyph(:emoji_end(cluster, width == 2)) }
+  if could_start_emoji(cluster) { return :glyph(:emoji_start(cluster, width == 2)) }
+  :glyph(glyph_of(cluster, width))
+}
+
+// An emoji selector or a skin tone changes the picture before it.
+fn could_end_emoji(cluster: Str) -> Bool {
+  cluster.chars.first() is some('\u{fe0f}' | '\u{1f3fb}'..='\u{1f3ff}')
+}
+
+// A lone flag letter takes the next one, and a joiner may take the next picture.
+fn could_start_emoji(cluster: Str) -> Bool {
+  var chars = cluster.chars
+  last = chars.next_back() else return false
+  if is_flag_letter(Int(last)) {
+    return not (chars.next_back() is some(other) and is_flag_letter(Int(other)))
+  }
+
+  // After a letter, a joiner only shapes the word.
+  last == '\u{200d}'
+    and unicode.grapheme_count("🚀{cluster}🚀") == unicode.grapheme_count("🚀{cluster}")
 }
 
 fn glyph_of(cluster: Str, width: Int) -> Glyph {

@@ -49,7 +49,20 @@ test "any four characters are printed as the cells that they were put in" {
   }
 }
 
-test "longer texts are too" (picks: List<u8>) {
+test "a chain of pictures is printed as its cells, however long it is" {
+  expect_faithful(written_in_parts("👩\u{200d}".repeat(each(1..14)) + each("", "🚀", "|🚀")))
+}
+
+test "a joiner that shapes a word is left as it is" {
+  word = each("ශ්\u{200d}රී", "അവന്\u{200d}", "ه\u{200d}")
+  expect written_in_parts(word).row(0).text().trim() == word
+}
+
+test "a stray joiner doesn't part a vowel sign from its letter" {
+  expect written_in_parts("ප්\u{200d}රා\u{200d}").row(0).text().contains("රා")
+}
+
+test "a longer text is printed as its cells" (picks: List<u8>) {
   chars = joiners.char_list()
   expect_faithful(written_in_parts(picks.map(pick => "{chars[Int(pick) % chars.size]}").join("")))
 }

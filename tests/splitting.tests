@@ -62,7 +62,14 @@ fn shown_as(part: Str) -> (Text, Int) {
   if part is "\t" | "\n" | "\r" { return (part, 0) }
   if width == 0 and part.chars.all(unicode.is_default_ignorable) { return ("", 0) }
   if part.chars.any(char => char.is_unsafe_to_print()) { return ("\u{fffd}", 1) }
-  if width == 0 { ("\u{a0}{part}", 1) } else { (part, width) }
+  if width == 0 { return ("\u{a0}{part}", 1) }
+  if unicode.display_width("❤{part}") != 1 + width { return ("\u{200b}{part}", width) }
+  if joins("🚀{part}", "🚀") or joins(part, "🇫") { return ("{part}\u{200b}", width) }
+  (part, width)
+}
+
+fn joins(left: Str, right: Str) -> Bool {
+  unicode.grapheme_count(left + right) == unicode.grapheme_count(left)
 }
 
 // Characters that are common, that join others, or that lie just outside a shortcut's range.
