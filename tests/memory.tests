@@ -18,3 +18,16 @@ test "comparing frames takes no memory for their unchanged rows" {
   runs = tasks.isolated(limits: tasks.Limits { memory: 0 }, () => diff(before, after).runs.size)
   expect runs == changed_rows
 }
+
+// One small list would fit in those 32 KB, so this keeps many patches. Its cap leaves room for the
+// patches themselves, but not for a list of even one run in each.
+const patch_count = 20_000
+
+test "a patch between equal frames holds no memory" {
+  before = Screen.new(4, 2)
+  after = copy before
+  limits = tasks.Limits { memory: patch_count * 64 }
+  kept =
+    tasks.isolated(limits: limits, () => List.filled_by(patch_count, _ => diff(before, after)).size)
+  expect kept == patch_count
+}

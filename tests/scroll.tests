@@ -23,6 +23,12 @@ test "a cleared screen is written from the top" {
   expect picture(screen) == "x |  |"
 }
 
+test "every cell of a cleared screen has the style that was asked for" (style: Style) {
+  var screen = written(2, 2, "日ab")
+  screen.clear(style)
+  expect screen.character_at(each(0, 1), each(0, 1))?.style == style
+}
+
 fn scrolled(top: Size, bottom: Size, count: Int) -> Text {
   var screen = written(2, 5, "..aabbccddee")
   screen.scroll_rows(top, bottom, count)

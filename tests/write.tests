@@ -6,6 +6,9 @@ test "a size that can't work is refused" {
   expect Screen.new(width, height) fails BadSize { .. }
 }
 
+expect "{BadSize { width: 1, height: 5 }}"
+  == "a screen needs 2 to 1048576 columns and a row, not 1x5"
+
 expect picture(written(4, 3, "abcdef\ng")) == "abcd>ef  |g   |"
 expect picture(written(4, 2, "abcd\r\ne")) == "abcd|e   |"
 expect picture(written(4, 1, "abc\rx")) == "xbc |"
