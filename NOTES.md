@@ -4,6 +4,10 @@
 - **Is 15-bit color enough?** Two 24-bit colors and a character can't share 64 bits. A color here is the terminal's default, one of its 256 palette colors, or red, green and blue at five bits each.
 - **Should a screen be allowed a single column?** A double-width character would fit on none of its rows, so for now it's refused.
 - **Should rows that leave the screen be kept?** The spec names no scrollback, so they're dropped.
+- **Should a resize drop text to keep blank space?** Blank rows above the last text, and spaces before the cursor, count as text. So narrowing 80 by 4 to 20 by 4, with the cursor in column 79 of a blank third row, drops both lines above it. It could give up the blanks first, but then the cursor and the rows would move.
+- **Should `write_in` clip a pane that's partly off the screen?** For now its text starts and wraps in the visible part, so a pane that slides off the top still shows its first line.
+- **Should a screen's height have a limit?** It has none, so a size from an untrusted peer can use up the memory.
+- **Should a cell that ends in a prefix letter, such as U+0D4E, be kept from the next?** Before a narrow emoji that U+FE0F or a skin tone widens, it prints a column short, which breaks rule 8. A zero-width space would mend that, but would also part it from its Malayalam syllable.
 
 ## Rules that must always hold
 1. I never see half of a double-width character. One that doesn't fit moves to the next row.
@@ -19,8 +23,8 @@
 ## Other rules
 - Widths are those of Stet's `unicode.display_width`. Characters of ambiguous width take one column.
 - Lines wrap between characters, and not between words.
-- A line feed goes to the start of the next row, and a carriage return to the start of this one. A tab moves to the next multiple of eight columns, or to the edge, and erases nothing.
-- Any other control character is shown as U+FFFD.
+- A line feed goes to the start of the next row, and a carriage return to the start of this one. A tab moves to the next multiple of eight columns, or to the edge, and erases nothing. At the edge it does nothing, so a resize shows no space there.
+- Any other control character is shown as U+FFFD. So are the line and paragraph separators, and U+10FE80 to U+10FEFF, which stand for bad bytes in Stet's file names.
 - An invisible character that's no part of a cluster, such as a zero-width space or a direction mark, is left out.
 - Clusters aren't joined across two writes. An accent with no letter before it takes a cell, on a no-break space.
 - A piece of an emoji, such as a lone skin tone or flag letter, or a picture that ends in a joiner, reads back with a zero-width space, on the side where a terminal would join it to another cell.
