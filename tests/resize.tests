@@ -37,6 +37,21 @@ test "rows are dropped from the top, but never the cursor's" {
   expect screen.resize(2, 2) == 2 and picture(screen) == expected
 }
 
+test "the spaces before the cursor give way to the text above them" {
+  var screen = written(80, 4, "one\ntwo\n")
+  screen.move_to(79, 2)
+  expect screen.resize(20, 4) == 0 and screen.cursor == Position { column: 19, row: 3 }
+  expect picture(screen).replace(" ", "") == "one|two|>|"
+}
+
+test "the blank rows above a parked cursor give way before any text does" {
+  (height, dropped, expected) = each((3, 0, "one|two||"), (2, 1, "two||"))
+  var screen = written(10, 6, "one\ntwo")
+  screen.move_to(0, 5)
+  expect screen.resize(10, height) == dropped and picture(screen).replace(" ", "") == expected
+  expect screen.cursor == Position { column: 0, row: height - 1 }
+}
+
 test "a refused size changes nothing" {
   var screen = written(4, 2, "日本")
   expect screen.resize(1, 2) fails BadSize { width: 1, height: 2 }
