@@ -207,6 +207,13 @@ pub fn Model.resize(edit self, width: Int, height: Int) -> Int {
     for paragraph in paragraphs { @append(paragraph) }
   }
 
+  // The blank rows between the text and the cursor's row go first, and aren't counted.
+  while @row >= height and not @lines[@row - 1..].any(line => has_text(line.letters)) {
+    @row -= 1
+    gone = @lines.remove(@row)
+    if not gone.wraps { @end_line(@row - 1) }
+  }
+
   var dropped = 0
   while @lines.size > height {
     is_spare = @row < @lines.size - 1 and not has_text(@lines[@lines.size - 1].letters)

@@ -1,4 +1,4 @@
-import cellgrid { BadSize, Character, Mask, Position, Rect, Style }
+import cellgrid { BadSize, Character, Mask, Position, Rect, Screen, Style }
 import ./helpers { picture, written }
 
 fn rewrapped(text: Str, old_width: Int, new_width: Int) -> Text {
@@ -82,4 +82,48 @@ test "resizing between two writes is the same as starting at the last size" (
 
   expected = written(widths[2], height, trimmed + end)
   expect picture(screen) == picture(expected) and screen == expected
+}
+
+// Counts the rows down to the last one that has text.
+fn text_rows(screen: Screen) -> Int {
+  var count = 0
+  for row in 0..screen.height {
+    if not screen.row(row).text().is_blank() { count = row + 1 }
+  }
+
+  count
+}
+
+// Marks the cursor's place, and returns each line that has text, with its wrapping undone.
+fn marked_lines(take screen: Screen) -> List<Text> {
+  screen.move_to(0, screen.cursor.row)
+  screen.write("#")
+  picture(screen).replace(">", "").replace(" ", "").split('|').filter_map(line => {
+    if line.is_empty() { none } else { copy line }
+  })
+}
+
+type FewWords = List<Word> where it.size <= 12
+
+// It's compared with a resize that has room for every row.
+test "a resize drops rows only if its text and the cursor's row don't fit" (
+  picks: FewWords,
+  old_width: SmallWidth,
+  width: SmallWidth,
+  column: u8,
+  row: u8,
+) {
+  var before = written(old_width, picks.size + 4, picks.map(word => words[word]).join(""))
+  before.move_to(Int(column) % (old_width + 1), Int(row) % before.height)
+  var roomy = copy before
+  expect roomy.resize(width, 5 * before.height) == 0
+  needed = text_rows(roomy) + Int(roomy.cursor.row >= text_rows(roomy))
+  for height in 1..=max(needed, roomy.cursor.row + 1) {
+    var screen = copy before
+    expect screen.resize(width, height) == max(needed - height, 0)
+    expect screen.cursor.column == roomy.cursor.column
+    if needed > height { continue }
+    for at in 0..text_rows(roomy) { expect screen.row(at).text() == roomy.row(at).text() }
+    expect marked_lines(screen) == marked_lines(roomy)
+  }
 }
