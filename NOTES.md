@@ -4,7 +4,6 @@
 - **Is 15-bit color enough?** Two 24-bit colors and a character can't share 64 bits. A color here is the terminal's default, one of its 256 palette colors, or red, green and blue at five bits each.
 - **Should a screen be allowed a single column?** A double-width character would fit on none of its rows, so for now it's refused.
 - **Should rows that leave the screen be kept?** The spec names no scrollback, so they're dropped.
-- **Should a resize drop text to keep blank space?** Blank rows above the last text, and spaces before the cursor, count as text. So narrowing 80 by 4 to 20 by 4, with the cursor in column 79 of a blank third row, drops both lines above it. It could give up the blanks first, but then the cursor and the rows would move.
 - **Should `write_in` clip a pane that's partly off the screen?** For now its text starts and wraps in the visible part, so a pane that slides off the top still shows its first line.
 - **Should a screen's height have a limit?** It has none, so a size from an untrusted peer can use up the memory.
 - **Should a cell that ends in a prefix letter, such as U+0D4E, be kept from the next?** Before a narrow emoji that U+FE0F or a skin tone widens, it prints a column short, which breaks rule 8. A zero-width space would mend that, but would also part it from its Malayalam syllable.
@@ -14,7 +13,7 @@
 2. Applying the reported runs to my old frame gives exactly the new one.
 3. Restyling never changes my text, nor any part of a style that's outside the mask.
 4. Comparing frames allocates nothing for rows that didn't change.
-5. Resizing never loses, reorders or restyles my text while the screen has room for it.
+5. Resizing never loses, reorders or restyles my text while the screen has room for it. It never drops my text to keep blank rows that come after all of it, apart from the cursor's own row.
 6. A cell is eight bytes, and gives back the character, colors and styles that I put in it.
 7. No text that I write can send commands to the terminal.
 8. If I paint each span of each run, I've painted every cell that changed, with its own text and style. A span's text takes just its columns.
@@ -32,6 +31,7 @@
 - Overwriting or erasing half of a double-width character turns the other half into a space, in the style that it had.
 - The cell that `write` skips before a double-width character is blanked, and isn't text to a resize. `write_in` leaves such a cell as it was.
 - Spaces at the end of a line aren't text to a resize, unless they come before the cursor. They keep their styles as far as they fit, and never take a new row. New cells have the default style.
+- When a resize's rows don't all fit, the blank rows below all the text give way first: those below the cursor's row, and then those above it, lowest first and only as many as needed. They aren't counted as dropped, and their going never joins two lines. The cursor keeps its own row and its column. A row of spaces is blank whatever its styles, but blank space that has text after it counts as text.
 - A wrapped line is broken where a line feed is written, where a row's last cell is erased, above a row that's wholly erased, and where scrolling parts two rows. `write_in` neither joins nor breaks lines.
 - A row whose only change is whether it wraps reports its last character as a run. So does one whose last cell changes between a skipped cell and a space.
 - A cursor that has moved makes no run, but `apply` moves it.

@@ -446,8 +446,9 @@ pub fn Screen.scroll_rows(edit self, top: Size, bottom: Size, count: Int, style:
 // Changes the size, and wraps each line again at the new width. The cursor stays with its
 // character.
 //
-// Returns how many rows had to be dropped, not counting blank ones below the text and the cursor.
-// They go from the top, as far as the cursor's row, and then from the bottom.
+// If the rows don't all fit, the blank ones below the text go first, apart from the cursor's.
+// Returns how many more had to be dropped. They go from the top, as far as the cursor's row, and
+// then from the bottom.
 pub fn Screen.resize(edit self, width: Int, height: Int) -> Size fails BadSize {
   claim never panics
   claim terminates
@@ -460,8 +461,9 @@ pub fn Screen.resize(edit self, width: Int, height: Int) -> Size fails BadSize {
   if not is_valid_size(width, height) { fail BadSize { width, height } }
   var old_rows = @ring.take()
   old_rows.rotate_left(@top)
-  layout = rewrap.plan(old_rows, @cursor, width)
-  dropped = max(layout.needed_rows - height, 0)
+  var layout = rewrap.plan(old_rows, @cursor, width)
+  layout.close_up(height, old_rows, width)
+  dropped = max(layout.needed_rows() - height, 0)
   first_kept = min(dropped, layout.cursor.row)
   var ring = rewrap.carry_out(layout.moves, edit old_rows, first_kept, width, height)
   ring[height - 1].end_line()

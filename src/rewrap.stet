@@ -13,14 +13,16 @@ part proofs/rewrap
 // `wraps` says that they're the last in that row, and that the line goes on.
 pub data Move { source: Size, start: Size, end: Size, row: Size, column: Size, wraps: Bool = false }
 
-// `needed_rows` counts down to the last row that has text or the cursor.
-pub data Layout { moves: List<Move> = [], cursor: Position, needed_rows: Size = 0 }
+// `text_rows` counts down to the last row that has text.
+pub data Layout { moves: List<Move> = [], cursor: Position, text_rows: Size = 0 }
+
+pub fn Layout.needed_rows(self) -> Int { max(@text_rows, @cursor.row + 1) }
 
 pub fn plan(rows: [Row], cursor: Position, width: Width) -> Layout {
   proved require cursor.row < rows.size and cursor.column <= rows[0].cells.size
   proved require every row in rows { row.cells.size == rows[0].cells.size }
   claim result.has_placed(rows, rows.size, width)
-  claim result.cursor.column <= width and result.cursor.row < result.needed_rows
+  claim result.cursor.column <= width
 
   spec is_same_width = rows[0].cells.size == width
   var layout = Layout { cursor }, first: Size = 0
@@ -42,15 +44,40 @@ pub fn plan(rows: [Row], cursor: Position, width: Width) -> Layout {
       })
 
       proof if row.is_blank_from(0) { blanks_add_nothing(row, 0, 0, width) }
-      if row.text_end() > 0 { layout.needed_rows = index + 1 }
+      if row.text_end() > 0 { layout.text_rows = index + 1 }
     } else if not row.wraps or index == rows.size - 1 {
       layout.add_line(rows, first, index + 1, cursor, width)
       first = index + 1
     }
   }
 
-  layout.needed_rows = max(layout.needed_rows, layout.cursor.row + 1)
   layout
+}
+
+// Takes out blank rows that are below all the text and above the cursor's row, from the lowest up,
+// until the cursor's row is within `height` or none is left. `rows` and `width` are what the layout
+// was planned for, and only the claim reads them.
+pub fn Layout.close_up(edit self, height: Size, rows: [Row], width: Width) {
+  require height > 0
+  proved require @has_letters_of(rows, width)
+  claim @has_letters_of(rows, width) and @cursor.column == old @cursor.column
+
+  first = max(@text_rows, height - 1)
+  count = @cursor.row - first
+  if count <= 0 { return }
+  proof moves_are_in_order(@moves, rows, width)
+  start = @moves.partition_point(move => move.row < first)
+  end = @moves.partition_point(move => move.row < @cursor.row)
+
+  // If a line ended in one of those rows, the row above them mustn't go on in the cursor's.
+  ends_line = @moves[start..end].count(move => move.wraps) < count
+  if ends_line and start > 0 { @moves[start - 1].wraps = false }
+  for edit move in @moves[end..] { move.row -= count }
+  @moves.remove_range(start, end)
+  @cursor.row = first
+  proof blank_moves_add_nothing(old @moves, rows, start)
+  proof blank_moves_add_nothing(@moves, rows, start)
+  proof same_moves_have_the_same_letters(@moves, old @moves, rows, start)
 }
 
 // Makes the new rows, from row `first` of the layout. Each old row is freed once its text has
@@ -121,6 +148,9 @@ inline fn Move.copy_cells(self, source: Row, edit target: Row) {
   proof if (old target).is_blank_from(@column) {
     letters_are_appended(self, source, old target, target)
   }
+
+  // A row that `close_up` parted from the next may have come with a gap.
+  if not @wraps { target.end_line() }
 }
 
 // The line is the old rows from `first` up to `after`. An offset counts columns from its start, in
@@ -145,7 +175,7 @@ fn Layout.add_line(
   var column = 0, offset: i128 = 0
   for index in first..after {
     invariant @has_reached(rows, index, 0, row, column, width)
-    invariant text_end > 0 or has_no_letters_below(@moves, rows, @needed_rows)
+    invariant has_no_letters_below(@moves, rows, @text_rows)
     invariant column <= offset <= offset_of(rows, first, index) and (index == first or column > 0)
     invariant @keeps_cursor(old self, width)
     invariant if cursor_offset is some(at) {
@@ -157,7 +187,7 @@ fn Layout.add_line(
     while start < source.line_end() {
       invariant start <= source.line_end() and source.is_boundary(start)
       invariant @has_reached(rows, index, start, row, column, width)
-      invariant text_end > 0 or has_no_letters_below(@moves, rows, @needed_rows)
+      invariant has_no_letters_below(@moves, rows, @text_rows)
       invariant column <= offset <= offset_of(rows, first, index) + start
       invariant column > 0 or start < source.line_end()
       invariant @keeps_cursor(old self, width)
@@ -177,8 +207,9 @@ fn Layout.add_line(
       }
 
       @moves.push(Move { source: index, start, end, row, column })
+      if offset < text_end { @text_rows = row + 1 }
       proof letters_join(source, 0, start, end)
-      proof if text_end <= 0 { blanks_add_nothing(source, start, start, end) }
+      proof if text_end <= offset { blanks_add_nothing(source, start, start, end) }
 
       // A cursor that's between two moves ends up with the second.
       if cursor_offset is some(at) and offset <= at <= offset + end - start {
@@ -192,8 +223,6 @@ fn Layout.add_line(
 
     proof blanks_add_nothing(source, 0, start, source.cells.size)
   }
-
-  if text_end > 0 { @needed_rows = row + 1 }
 }
 
 // Returns the offset at which only spaces remain, and the cursor's offset if it's in the line.

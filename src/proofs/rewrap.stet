@@ -30,7 +30,6 @@ spec fn Move.follows(self, earlier: Move) -> Bool {
 spec fn is_plan(moves: [Move], rows: [Row], width: Int) -> Bool {
   every i, move in moves {
     move.source < rows.size
-      and move.row <= i
       and move.fits(rows[move.source], width)
       and (i == 0 or move.follows(moves[i - 1]))
   }
@@ -44,11 +43,18 @@ spec fn has_no_letters_below(moves: [Move], rows: [Row], limit: Int) -> Bool {
 spec fn Layout.has_placed(self, rows: [Row], count: Int, width: Int) -> Bool {
   0 <= count <= rows.size
     and is_plan(@moves, rows, width)
-    and (every move in @moves {
-      move.source < count and move.row <= @moves[@moves.size - 1].row
+    and (every i, move in @moves {
+      move.source < count and move.row <= min(i, @moves[@moves.size - 1].row)
     })
-    and has_no_letters_below(@moves, rows, @needed_rows)
+    and has_no_letters_below(@moves, rows, @text_rows)
     and moved_letters(@moves, rows) == letters_of(rows[..count])
+}
+
+// The layout has each letter of `rows`, and none of them is below its `text_rows`.
+spec fn Layout.has_letters_of(self, rows: [Row], width: Int) -> Bool {
+  is_plan(@moves, rows, width)
+    and has_no_letters_below(@moves, rows, @text_rows)
+    and moved_letters(@moves, rows) == letters_of(rows)
 }
 
 // Partway through a line, the layout has the letters before column `start` of the old row `index`,
@@ -66,8 +72,8 @@ spec fn Layout.has_reached(
     and 0 <= column <= width
     and 0 <= row <= @moves.size
     and is_plan(@moves, rows, width)
-    and (every move in @moves {
-      move.row <= row and (move.source < index or move.source == index and start > 0)
+    and (every i, move in @moves {
+      move.row <= min(i, row) and (move.source < index or move.source == index and start > 0)
     })
     and (if @moves.last() is some(last) {
       if column == 0 { last.row < row } else { last.row == row and last.next_column() == column }
@@ -131,6 +137,40 @@ proof fn blank_rows_add_nothing(rows: [Row], count: Int) {
     spec last = rows[rows.size - 1]
     blanks_add_nothing(last, 0, 0, last.cells.size)
     blank_rows_add_nothing(rows[..rows.size - 1], count)
+  }
+}
+
+proof fn moves_are_in_order(moves: [Move], rows: [Row], width: Int) {
+  require is_plan(moves, rows, width)
+  claim every j, later in moves {
+    every i in 0..j {
+      moves[i].source <= later.source and moves[i].row <= later.row
+    }
+  }
+
+  decreases moves.size
+
+  if moves.size > 0 { moves_are_in_order(moves[..moves.size - 1], rows, width) }
+}
+
+proof fn blank_moves_add_nothing(moves: [Move], rows: [Row], count: Int) {
+  require 0 <= count <= moves.size, every i in count..moves.size { moves[i].letters(rows) == [] }
+  claim moved_letters(moves, rows) == moved_letters(moves[..count], rows)
+  decreases moves.size
+
+  if count < moves.size {
+    blank_moves_add_nothing(moves[..moves.size - 1], rows, count)
+  }
+}
+
+proof fn same_moves_have_the_same_letters(moves: [Move], others: [Move], rows: [Row], count: Int) {
+  require 0 <= count <= min(moves.size, others.size)
+  require every i in 0..count { moves[i].letters(rows) == others[i].letters(rows) }
+  claim moved_letters(moves[..count], rows) == moved_letters(others[..count], rows)
+  decreases count
+
+  if count > 0 {
+    same_moves_have_the_same_letters(moves, others, rows, count - 1)
   }
 }
 
