@@ -87,11 +87,18 @@ fn covers(area: Rect, column: Int, row: Int) -> Bool {
   0 <= column - area.column < area.width and 0 <= row - area.row < area.height
 }
 
+fn Model.put_clipped(edit self, column: Int, row: Int, letter: Letter) {
+  edit line = @lines.get(row) else return
+  if 0 <= column <= @width - letter.width { return line.put(column, letter) }
+  for half in column..column + letter.width {
+    if 0 <= half < @width { line.put(half, spaces(1, letter.style)[0]) }
+  }
+}
+
 // Returns the letters that didn't fit.
 pub fn Model.write_in(edit self, area: Rect, letters: [Letter]) -> List<Letter> {
-  (left, right) = (max(area.column, 0), min(area.column + area.width, @width))
-  bottom = min(area.row + area.height, @lines.size)
-  var column = left, row = max(area.row, 0)
+  (left, right, bottom) = (area.column, area.column + area.width, area.row + area.height)
+  var column = left, row = area.row
   for index, letter in letters {
     if column + letter.width > right { (column, row) = (left, row + 1) }
     if left >= right or row >= bottom or column + letter.width > right { return letters[index..] }
@@ -100,7 +107,7 @@ pub fn Model.write_in(edit self, area: Rect, letters: [Letter]) -> List<Letter> 
       "" => {}
       "\r" => column = left
       "\t" => column = min(left + (column - left) / 8 * 8 + 8, right)
-      else => @lines[row].put(column, letter)
+      else => @put_clipped(column, row, letter)
     }
 
     column += letter.width

@@ -30,3 +30,61 @@ test "a pane that's off the screen still returns what doesn't fit it" {
   expect screen.write_in(tall, "日") == "日"
   expect screen == Screen.new(6, 1)
 }
+
+type Column = Int where -14 <= it <= 10
+type Row = Int where -6 <= it <= 4
+type PaneWidth = Int where 0 <= it <= 20
+type PaneHeight = Int where 0 <= it <= 8
+
+const words: List<Text> = [
+  "a",
+  "bc",
+  "defghijkl",
+  " ",
+  "日",
+  "e\u{301}",
+  "🇫🇷",
+  "क्षि",
+  "\t",
+  "\n",
+  "\r",
+  "\u{200b}",
+]
+
+type Word = Int where 0 <= it < 12
+
+fn dotted(width: Int, height: Int) -> Screen { written(width, height, ".".repeat(width * height)) }
+
+// It's compared with the same pane on a screen that's large enough.
+test "a pane shows the same text in the same places wherever it's put" (
+  picks: List<Word>,
+  column: Column,
+  row: Row,
+  width: PaneWidth,
+  height: PaneHeight,
+) {
+  (text, bold) = (picks.map(word => words[word]).join(""), Style { bold: true })
+  var whole = dotted(22, 9), screen = dotted(9, 3)
+  rest = whole.write_in(Rect { column: 0, row: 0, width, height }, text, bold)
+  expect screen.write_in(Rect { column, row, width, height }, text, bold) == rest
+  for y in 0..screen.height {
+    for x in 0..screen.width {
+      shown = try screen.character_at(x, y)
+      expected = whole.character_at(x - column, y - row) else (try whole.character_at(21, 8))
+      is_cut = expected.width == 2 and not (0 <= column + expected.column < screen.width - 1)
+      expect shown.text == (if is_cut { " " } else { expected.text })
+      expect shown.style == expected.style
+    }
+  }
+}
+
+test "a pane may be as large and as far away as its numbers allow" {
+  largest = 1 << 56
+  column = each(Int.min_value(), -largest, 6, Int.max_value())
+  row = each(Int.min_value(), -largest, 0, Int.max_value())
+  (width, height, rest) =
+    each((largest, largest, ""), (largest, 1, "日c"), (1, largest, "日c"), (2, 3, "c"))
+  var screen = Screen.new(6, 1)
+  expect screen.write_in(Rect { column, row, width, height }, "a\tb\n日c") == rest
+  expect screen == Screen.new(6, 1)
+}

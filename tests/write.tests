@@ -65,9 +65,10 @@ expect in_pane(1, 3, "abcdefgh") == ".abc.|.def.|gh"
 expect in_pane(1, 3, "abc\ndef\ngh") == ".abc.|.def.|gh"
 expect in_pane(1, 3, "ab日本") == ".ab..|.日..|本"
 expect in_pane(1, 3, "ab\rc\td") == ".cb..|.d...|"
-expect in_pane(3, 9, "abc") == "...ab|...c.|"
-expect in_pane(-1, 3, "abc") == "ab...|c....|"
-expect in_pane(5, 3, "abc") == ".....|.....|abc"
+expect in_pane(3, 9, "abc") == "...ab|.....|"
+expect in_pane(-1, 3, "abc") == "bc...|.....|"
+expect in_pane(5, 3, "abc") == ".....|.....|"
+expect in_pane(-6, 11, "a\tb") == "..b..|.....|"
 
 test "a wide character stays out of a pane of one column" {
   expect in_pane(0, 1, "a日b") == "a....|.....|日b"
