@@ -4,7 +4,6 @@
 - **Is 15-bit color enough?** Two 24-bit colors and a character can't share 64 bits. A color here is the terminal's default, one of its 256 palette colors, or red, green and blue at five bits each.
 - **Should a screen be allowed a single column?** A double-width character would fit on none of its rows, so for now it's refused.
 - **Should rows that leave the screen be kept?** The spec names no scrollback, so they're dropped.
-- **Should `write_in` clip a pane that's partly off the screen?** For now its text starts and wraps in the visible part, so a pane that slides off the top still shows its first line.
 - **Should a screen's height have a limit?** It has none, so a size from an untrusted peer can use up the memory.
 - **Should a cell that ends in a prefix letter, such as U+0D4E, be kept from the next?** Before a narrow emoji that U+FE0F or a skin tone widens, it prints a column short, which breaks rule 8. A zero-width space would mend that, but would also part it from its Malayalam syllable.
 
@@ -18,6 +17,7 @@
 7. No text that I write can send commands to the terminal.
 8. If I paint each span of each run, I've painted every cell that changed, with its own text and style. A span's text takes just its columns.
 9. A valid call never panics or hangs.
+10. A pane shows the same text in the same places wherever I put it, apart from what the screen's edge cuts off.
 
 ## Other rules
 - Widths are those of Stet's `unicode.display_width`. Characters of ambiguous width take one column.
@@ -30,6 +30,8 @@
 - A cluster of more than two columns, as some Indic syllables are, is split before each character that has a width, but never inside a flag or another emoji. An emoji joins at most four pictures.
 - Overwriting or erasing half of a double-width character turns the other half into a space, in the style that it had.
 - The cell that `write` skips before a double-width character is blanked, and isn't text to a resize. `write_in` leaves such a cell as it was.
+- `write_in` lays text out in its whole rectangle, with tabs counted from that rectangle's left edge. It returns what doesn't fit the rectangle, even if none of that is on the screen. A rectangle may be as large or as far away as its numbers allow, and the time taken depends on the text alone. An empty one takes no text.
+- Where the screen's edge cuts a double-width character in a pane, the cell that's on the screen becomes a space in the text's style.
 - Spaces at the end of a line aren't text to a resize, unless they come before the cursor. They keep their styles as far as they fit, and never take a new row. New cells have the default style.
 - When a resize's rows don't all fit, the blank rows below all the text give way first: those below the cursor's row, and then those above it, lowest first and only as many as needed. They aren't counted as dropped, and their going never joins two lines. The cursor keeps its own row and its column. A row of spaces is blank whatever its styles, but blank space that has text after it counts as text.
 - A wrapped line is broken where a line feed is written, where a row's last cell is erased, above a row that's wholly erased, and where scrolling parts two rows. `write_in` neither joins nor breaks lines.

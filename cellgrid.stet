@@ -9,7 +9,7 @@ pub module
 must only panic explicitly
 
 import ./src/geometry { visible_part }
-import ./src/pieces { Glyph, Pieces }
+import ./src/pieces { Glyph, Piece, Pieces }
 import ./src/rewrap
 import ./src/row as rows { Row }
 import ./src/run as runs
@@ -203,8 +203,9 @@ spec fn Screen.has_written(self, before: Screen, text: [u8], width: Int, style: 
     and (fits or @cursor.row == 0 or @line(@cursor.row - 1).wraps)
 }
 
-// Writes a label or a pane. Text starts at the top left of the part of `area` that's on the screen,
-// and wraps inside it. Returns the text that didn't fit. It never scrolls or moves the cursor.
+// Writes a label or a pane. Text starts at the top left of `area` and wraps inside it, as if the
+// screen were large enough, and only the cells that are on the screen are written. Returns the text
+// that didn't fit `area`. It never scrolls or moves the cursor.
 pub inline fn Screen.write_in(edit self, area: Rect, text: Str, style: Style = Style {}) -> Str {
   from text
   claim never panics
@@ -217,43 +218,55 @@ pub inline fn Screen.write_in(edit self, area: Rect, text: Str, style: Style = S
 fn Screen.write_packed_in(edit self, area: Rect, text: Str, bits: StyleBits) -> Str {
   from text
 
-  (left, right) = visible_part(area.column, area.width, @width) else return text
-  (top, bottom) = visible_part(area.row, area.height, @height) else return text
+  if area.width == 0 or area.height == 0 { return text }
+  if not (0 <= area.column < @width and 0 <= area.row < @height) {
+    // A pane that's far past an edge is just as hidden beside it, where its end can't overflow.
+    near = Rect { ..area, column: min(area.column, @width), row: min(area.row, @height) }
+    return @go_on_writing_in(near, near.column, text, bits)
+  }
 
   // Most labels are done after this.
-  (size, column) = @ring[@slot(top)].put_text(left, right, text, bits)
+  limit = min(area.column + area.width, @width)
+  (size, column) = @ring[@slot(area.row)].put_text(area.column, limit, text, bits)
   if size == text.size { return text[text.size..] }
-  visible = Rect { column: left, row: top, width: right - left, height: bottom - top }
-  @go_on_writing_in(visible, column, text[size..], bits)
+  @go_on_writing_in(area, column, text[size..], bits)
 }
 
 // The text starts at `column` of the first row of `area`.
-fn Screen.go_on_writing_in(edit self, area: Rect, column: Size, text: Str, bits: StyleBits) -> Str {
+fn Screen.go_on_writing_in(edit self, area: Rect, column: Int, text: Str, bits: StyleBits) -> Str {
   from text
-  require area.column <= column <= area.column + area.width <= @width
-  require area.row >= 0, area.column >= 0, area.row + area.height <= @height
+  require area.column <= @width, area.row <= @height
+  require area.column <= column <= area.column + area.width
 
   var pieces = Pieces.new(text)
   (left, right) = (area.column, area.column + area.width)
   for row in area.row..area.row + area.height {
     start = if row == area.row { column } else { left }
-    fill_row(edit @ring[@slot(row)], left, start, right, edit pieces, bits)
-    if pieces.rest.is_empty() { break }
+    size = pieces.rest.size
+    if 0 <= row < @height {
+      fill_row(edit @ring[@slot(row)], left, start, right, edit pieces, bits)
+    } else {
+      skip_row(left, start, right, edit pieces)
+    }
+
+    // What doesn't fit a whole row won't fit any of the others, however many there are.
+    if pieces.rest.is_empty() or start == left and pieces.rest.size == size { break }
   }
 
   pieces.rest
 }
 
-// Takes pieces up to the end of a line, or until the next one doesn't fit.
+// Takes pieces up to the end of a line, or until the next one doesn't fit. The pane's edges may be
+// outside the row.
 fn fill_row(
   edit row: Row,
-  left: Size,
-  start: Size,
-  right: Size,
+  left: Int,
+  start: Int,
+  right: Int,
   edit pieces: Pieces,
   style: StyleBits,
 ) {
-  require left <= start <= right <= row.cells.size
+  proved require is_in_pane(left, start, right)
   claim row.cells.size == old row.cells.size
 
   // A wide character that doesn't fit is left whole, for the next row or for the caller.
@@ -264,33 +277,68 @@ fn fill_row(
 
   var column = start
   loop {
+    invariant left <= column <= right
     invariant if is_too_wide {
       column == start and identical(pieces, old pieces) and identical(row, old row)
     }
 
     decreases pieces.rest.size
 
-    if pieces.is_between_clusters() {
-      (size, end) = row.put_text(column, right, pieces.rest, style)
+    if pieces.is_between_clusters() and 0 <= column < row.cells.size {
+      (size, end) = row.put_text(column, min(right, row.cells.size), pieces.rest, style)
       pieces.skip(size)
       column = end
     }
 
-    if pieces.rest.is_empty() { return }
-    var ahead = copy pieces
-    piece = ahead.next() else return
-    if column + piece.width() > right { return }
-    pieces = ahead
-    match piece {
-      :glyph(glyph) => row.put_glyph(column, glyph, style)
-      :tab => column = left + next_tab_stop(column - left, right - left)
-      :line_feed => return
-      :carriage_return => column = left
-      :invisible => {}
-    }
-
-    column += piece.width()
+    at = column
+    piece = take_piece(left, edit column, right, edit pieces) else return
+    if piece is :glyph(glyph) { put_clipped(edit row, at, glyph, style) }
   }
+}
+
+// Takes the same pieces as `fill_row`, for a row that's off the screen.
+fn skip_row(left: Int, start: Int, right: Int, edit pieces: Pieces) {
+  proved require is_in_pane(left, start, right)
+
+  var column = start
+  while take_piece(left, edit column, right, edit pieces) is not none {
+    invariant left <= column <= right
+    decreases pieces.rest.size
+  }
+}
+
+// Takes the next piece in a row of a pane, and moves `column` past it. Returns none after a line
+// feed, or if no more text fits.
+inline fn take_piece(left: Int, edit column: Int, right: Int, edit pieces: Pieces) -> Piece? {
+  proved require is_in_pane(left, column, right)
+
+  if pieces.rest.is_empty() { return none }
+  var ahead = copy pieces
+  piece = try ahead.next()
+  if piece.width() > right - column { return none }
+  pieces = ahead
+  match piece {
+    :glyph(glyph) => column += glyph.width()
+    :tab => column = left + next_tab_stop(column - left, right - left)
+    :line_feed => return none
+    :carriage_return => column = left
+    :invisible => {}
+  }
+
+  piece
+}
+
+spec fn is_in_pane(left: Int, column: Int, right: Int) -> Bool {
+  left <= column <= right and right - left <= Size.largest()
+}
+
+// Writes as much of a glyph as is in the row. Half of a wide one is a space.
+inline fn put_clipped(edit row: Row, column: Int, glyph: Glyph, style: StyleBits) {
+  proved require glyph.is_safe()
+  claim row.cells.size == old row.cells.size
+
+  (start, end) = visible_part(column, glyph.width(), row.cells.size) else return
+  row.put_glyph(start, if end - start == glyph.width() { glyph } else { :char(' ', false) }, style)
 }
 
 const tab_width = 8

@@ -1,7 +1,7 @@
 // Columns and rows count from 0, at the top left.
 pub data Position { column: Size, row: Size }
 
-// Any part of a rectangle that's off the screen is ignored.
+// A rectangle may be partly or wholly off the screen.
 pub data Rect { column: Int, row: Int, width: Size, height: Size }
 
 // Returns the start and end of the part of a range that's in 0..limit, if there's any.

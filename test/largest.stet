@@ -1,6 +1,6 @@
 // Runs the built package at the limits of its format, which the other tests are too slow to reach.
 
-import cellgrid { Screen, diff }
+import cellgrid { Rect, Screen, diff }
 
 fn check(holds: Bool, what: Str) {
   if not holds { panic("not true: {what}") }
@@ -38,8 +38,18 @@ fn write_enormous_clusters() {
   check(screen.character_at(0, 1)?.text == "🚀", "a chain of pictures is wrapped")
 }
 
+// The time depends on the text, and not on how much of the pane is out of sight.
+fn slide_an_enormous_pane() {
+  var screen = Screen.new(4, 2)
+  pane = Rect { column: -2, row: -5_000_000, width: 1 << 56, height: 1 << 56 }
+  text = "日本語\n".repeat(5_000_000) + "a日bc語\n" + "日本語\n".repeat(5_000_000)
+  check(screen.write_in(pane, text) == "", "the pane has room for every line")
+  check(screen.row(0).text() == " bc ", "the line in sight is clipped at both edges")
+}
+
 fn main() {
   overwrite_the_widest_row_with_clusters()
   turn_a_tall_screen_into_a_wide_one()
   write_enormous_clusters()
+  slide_an_enormous_pane()
 }
