@@ -53,6 +53,17 @@ test "a chain of pictures is printed as its cells, however long it is" {
   expect_faithful(written_in_parts("👩\u{200d}".repeat(each(1..14)) + each("", "🚀", "|🚀")))
 }
 
+test "an emoji after a prefix letter takes both of its columns" {
+  var screen = Screen.new(6, 1)
+  screen.write(each("\u{d4e}", "\u{111c2}", "\u{11a84}"))
+  screen.write("❤\u{fe0f}x")
+  expect screen.cursor.column == 4 and unicode.display_width(screen.row(0).text()) == 6
+}
+
+test "a prefix letter that shares a cell with its syllable is left as it is" {
+  expect written_in_parts("\u{d4e}\u{d15}").row(0).text().trim() == "\u{d4e}\u{d15}"
+}
+
 test "a joiner that shapes a word is left as it is" {
   word = each("ශ්\u{200d}රී", "അവന്\u{200d}", "ه\u{200d}")
   expect written_in_parts(word).row(0).text().trim() == word
