@@ -30,7 +30,7 @@ fn expect_faithful(screen: Screen) {
 }
 
 // A character of each kind that joins others or is joined, and a | that starts another write.
-const joiners = "|a#❤👩🏽🇫ﾞ\u{200d}\u{200b}\u{fe0f}\u{301}\u{93f}"
+const joiners = "|a#❤👩🏽🇫ﾞ\u{200d}\u{200b}\u{fe0f}\u{301}\u{93f}\u{d4e}\u{600}"
 
 fn written_in_parts(text: Str) -> Screen {
   var screen = Screen.new(2 + 2 * text.char_count(), 1)
@@ -46,6 +46,27 @@ test "any four characters are printed as the cells that they were put in" {
         for d in joiners.chars { expect_faithful(written_in_parts("{a}{b}{c}{d}")) }
       }
     }
+  }
+}
+
+// This relies on no list of the characters that join. Its neighbors are those whose widths a join
+// could change, and each is a write of its own.
+test "each of Unicode's characters takes just its columns, whatever is beside it" {
+  set_time_limit(120s)
+  neighbors: List<Text> = ["❤", "❤\u{fe0f}", "☝🏽", "👩\u{200d}", "🇫", "\u{d4e}"]
+  var screen = Screen.new(32, 1)
+  for code in 0x20..=0x10ffff {
+    char = Char.of(u32(code)) else continue
+    if unicode.category(char) is :unassigned | :private_use { continue }
+    text = "{char}"
+    screen.clear()
+    screen.write(text)
+    for neighbor in neighbors {
+      screen.write(neighbor)
+      screen.write(text)
+    }
+
+    expect unicode.display_width(screen.row(0).text()) == screen.width
   }
 }
 

@@ -85,6 +85,7 @@ const alphabets: List<Text> = [
   "\u{300}\u{34f}\u{36f}\u{483}\u{20e3}\u{3099}",
   "\u{fe0f}\u{fe0e}\u{200d}🏽",
   "🇫🇷",
+  "\u{d4e}\u{d15}\u{600}❤\u{fe0f}",
   "👩\u{200d}",
   "क्षि\u{600}\u{1100}\u{1161}\u{11a8}",
   "\t\n\r\u{0}\u{1b}\u{1f}\u{7f}\u{9b}\u{200b}\u{202e}\u{2028}",
