@@ -5,7 +5,6 @@
 - **Should a screen be allowed a single column?** A double-width character would fit on none of its rows, so for now it's refused.
 - **Should rows that leave the screen be kept?** The spec names no scrollback, so they're dropped.
 - **Should a screen's height have a limit?** It has none, so a size from an untrusted peer can use up the memory.
-- **Should a cell that ends in a prefix letter, such as U+0D4E, be kept from the next?** Before a narrow emoji that U+FE0F or a skin tone widens, it prints a column short, which breaks rule 8. A zero-width space would mend that, but would also part it from its Malayalam syllable.
 
 ## Rules that must always hold
 1. I never see half of a double-width character. One that doesn't fit moves to the next row.
@@ -15,7 +14,7 @@
 5. Resizing never loses, reorders or restyles my text while the screen has room for it. It never drops my text to keep blank rows that come after all of it, apart from the cursor's own row.
 6. A cell is eight bytes, and gives back the character, colors and styles that I put in it.
 7. No text that I write can send commands to the terminal.
-8. If I paint each span of each run, I've painted every cell that changed, with its own text and style. A span's text takes just its columns.
+8. If I paint each span of each run, I've painted every cell that changed, with its own text and style. The text of a row or a span takes just its columns, with no exception.
 9. A valid call never panics or hangs.
 10. A pane shows the same text in the same places wherever I put it, apart from what the screen's edge cuts off.
 
@@ -27,6 +26,7 @@
 - An invisible character that's no part of a cluster, such as a zero-width space or a direction mark, is left out.
 - Clusters aren't joined across two writes. An accent with no letter before it takes a cell, on a no-break space.
 - A piece of an emoji, such as a lone skin tone or flag letter, or a picture that ends in a joiner, reads back with a zero-width space, on the side where a terminal would join it to another cell.
+- A cell that ends in a prefix letter, such as U+0D4E, reads back with a zero-width space after it, even where that parts a split syllable.
 - A cluster of more than two columns, as some Indic syllables are, is split before each character that has a width, but never inside a flag or another emoji. An emoji joins at most four pictures.
 - Overwriting or erasing half of a double-width character turns the other half into a space, in the style that it had.
 - The cell that `write` skips before a double-width character is blanked, and isn't text to a resize. `write_in` leaves such a cell as it was.

@@ -8,16 +8,16 @@ import ./utf8 { code_at, one_char }
 pub type Glyph =
   | char(Char, Bool)  // The Bool says that it's double-width.
   | cluster(Str, Bool)
-  | lone_marks(Str)         // Accents with no letter before them, which take one column.
-  | emoji_start(Str, Bool)  // A piece of an emoji, which has to be kept from the cell after it.
-  | emoji_end(Str, Bool)    // One that has to be kept from the cell before it.
+  | lone_marks(Str)       // Accents with no letter before them, which take one column.
+  | prefix(Str, Bool)     // A prefix letter or an emoji's start, to be kept from the next cell.
+  | emoji_end(Str, Bool)  // An emoji's end, to be kept from the cell before it.
 
 pub type Piece = glyph(Glyph) | tab | line_feed | carriage_return | invisible
 
 pub fn Glyph.width(self) -> Size {
   match self {
     :char(_, is_wide) | :cluster(_, is_wide) => 1 + Int(is_wide)
-    :emoji_start(_, is_wide) | :emoji_end(_, is_wide) => 1 + Int(is_wide)
+    :prefix(_, is_wide) | :emoji_end(_, is_wide) => 1 + Int(is_wide)
     :lone_marks(_) => 1
   }
 }
@@ -28,14 +28,14 @@ pub spec fn Glyph.text(self) -> [u8] {
     :char(char, _) => utf8_of(Int(char))
     :cluster(cluster, _) => cluster.bytes
     :lone_marks(marks) => "\u{a0}".bytes + marks.bytes
-    :emoji_start(text, _) => text.bytes + "\u{200b}".bytes
+    :prefix(text, _) => text.bytes + "\u{200b}".bytes
     :emoji_end(text, _) => "\u{200b}".bytes + text.bytes
   }
 }
 
 // A glyph is the text that it was made from, unless that had to be replaced or given a space.
 spec fn Glyph.stands_for(self, source: [u8]) -> Bool {
-  if self is :lone_marks(text) | :emoji_start(text, _) | :emoji_end(text, _) {
+  if self is :lone_marks(text) | :prefix(text, _) | :emoji_end(text, _) {
     return text.bytes == source
   }
 
@@ -46,7 +46,7 @@ pub spec fn Glyph.is_safe(self) -> Bool {
   match self {
     :char(char, _) => is_safe(Int(char))
     :cluster(text, _) | :lone_marks(text) => is_safe_text(text)
-    :emoji_start(text, _) | :emoji_end(text, _) => is_safe_text(text)
+    :prefix(text, _) | :emoji_end(text, _) => is_safe_text(text)
   }
 }
 
@@ -182,7 +182,7 @@ fn cluster_piece(cluster: Str, width: Int) -> Piece {
   proof printable_is_safe(cluster)
   if width == 0 { return :glyph(:lone_marks(cluster)) }
   if could_end_emoji(cluster) { return :glyph(:emoji_end(cluster, width == 2)) }
-  if could_start_emoji(cluster) { return :glyph(:emoji_start(cluster, width == 2)) }
+  if could_join_next(cluster) { return :glyph(:prefix(cluster, width == 2)) }
   :glyph(glyph_of(cluster, width))
 }
 
@@ -191,10 +191,12 @@ fn could_end_emoji(cluster: Str) -> Bool {
   cluster.chars.first() is some('\u{fe0f}' | '\u{1f3fb}'..='\u{1f3ff}')
 }
 
-// A lone flag letter takes the next one, and a joiner may take the next picture.
-fn could_start_emoji(cluster: Str) -> Bool {
+// A prefix takes whatever follows it, a lone flag letter takes the next one, and a joiner may take
+// the next picture.
+fn could_join_next(cluster: Str) -> Bool {
   var chars = cluster.chars
   last = chars.next_back() else return false
+  if is_prefix(Int(last)) { return true }
   if is_flag_letter(Int(last)) {
     return not (chars.next_back() is some(other) and is_flag_letter(Int(other)))
   }
@@ -202,6 +204,18 @@ fn could_start_emoji(cluster: Str) -> Bool {
   // After a letter, a joiner only shapes the word.
   last == '\u{200d}'
     and unicode.grapheme_count("🚀{cluster}🚀") == unicode.grapheme_count("🚀{cluster}")
+}
+
+// Unicode's Prepend characters, which the unicode package doesn't list. A test compares them all.
+table is_prefix(code: Int) -> Bool {
+  0x600..=0x605 or 0x6dd or 0x70f => true  // Signs that span a number or a word, and have no width
+  0x890..=0x891 or 0x8e2          => true
+  0x110bd or 0x110cd              => true
+  0xd4e or 0x111c2..=0x111c3      => true  // Letters of Indic scripts
+  0x113d1 or 0x1193f or 0x11941   => true
+  0x11a84..=0x11a89               => true
+  0x11d46 or 0x11f02              => true
+  else                            => false
 }
 
 fn glyph_of(cluster: Str, width: Int) -> Glyph {

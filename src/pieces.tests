@@ -43,7 +43,7 @@ test "no piece is unsafe to print, and each is as wide as it says" (text: Text) 
     (shown, width) = match piece {
       :glyph(:char(char, is_wide)) => ("{char}", 1 + Int(is_wide))
       :glyph(
-        :cluster(cluster, is_wide) | :emoji_start(cluster, is_wide) | :emoji_end(cluster, is_wide)
+        :cluster(cluster, is_wide) | :prefix(cluster, is_wide) | :emoji_end(cluster, is_wide)
       ) => ("{cluster}", 1 + Int(is_wide))
       :glyph(:lone_marks(marks)) => (" {marks}", 1)
       else => continue
@@ -60,6 +60,14 @@ test "the shortcut for accents agrees with Unicode on each of them" {
     text = "{letter}{try Char.of(u32(code))}"
     expect first_common_cluster(text) == (unicode.first_graphemes(text, 1).size, width)
     expect unicode.display_width(unicode.first_graphemes(text, 1)) == width
+  }
+}
+
+test "the prefixes are just the characters that Unicode joins to any letter after them" {
+  set_time_limit(120s)
+  for code in 0..=0x10ffff {
+    char = Char.of(u32(code)) else continue
+    expect is_prefix(code) == (unicode.grapheme_count("{char}a") == 1)
   }
 }
 

@@ -308,8 +308,8 @@ pub fn Row.put_glyph(edit self, column: Size, glyph: Glyph, style: StyleBits) {
     :cluster(cluster, is_wide) => @put_cluster(column, cluster, is_wide, style)
     // Unicode's way to show an accent by itself is to put it on a no-break space.
     :lone_marks(marks) => @put_cluster(column, "\u{a0}{marks}", false, style)
-    // And its way to keep the pieces of an emoji apart is a zero-width space.
-    :emoji_start(text, is_wide) => @put_cluster(column, "{text}\u{200b}", is_wide, style)
+    // And its way to keep apart what would join is a zero-width space.
+    :prefix(text, is_wide) => @put_cluster(column, "{text}\u{200b}", is_wide, style)
     :emoji_end(text, is_wide) => @put_cluster(column, "\u{200b}{text}", is_wide, style)
   }
 }
