@@ -238,6 +238,13 @@ fn Screen.go_on_writing_in(edit self, area: Rect, column: Int, text: Str, bits: 
   require area.column <= @width, area.row <= @height
   require area.column <= column <= area.column + area.width
 
+  // Each row goes between the pane's own edges, and each but the first starts at the left one.
+  claim before fill_row(_, left, start, right, _, _) {
+    is_next_row_of(area, column, left, start, right)
+  }
+
+  claim before skip_row(left, start, right, _) { is_next_row_of(area, column, left, start, right) }
+
   var pieces = Pieces.new(text)
   (left, right) = (area.column, area.column + area.width)
   for row in area.row..area.row + area.height {
@@ -254,6 +261,13 @@ fn Screen.go_on_writing_in(edit self, area: Rect, column: Int, text: Str, bits: 
   }
 
   pieces.rest
+}
+
+spec fn is_next_row_of(area: Rect, column: Int, left: Int, start: Int, right: Int) -> Bool {
+  is_first = fill_row never called and skip_row never called
+  left == area.column
+    and right == left + area.width
+    and start == if is_first { column } else { left }
 }
 
 // Takes pieces up to the end of a line, or until the next one doesn't fit. The pane's edges may be

@@ -88,3 +88,20 @@ test "a pane may be as large and as far away as its numbers allow" {
   expect screen.write_in(Rect { column, row, width, height }, "a\tb\n日c") == rest
   expect screen == Screen.new(6, 1)
 }
+
+test "a wide character that's moved to a pane's fifth row starts at its left edge" {
+  var screen = Screen.new(6, 6)
+  pane = Rect { column: 1, row: 0, width: 4, height: 5 }
+  expect screen.write_in(pane, "aaaabbbbccccddd日eeff") == "ff"
+  expect picture(screen) == " aaaa | bbbb | cccc | ddd  | 日ee |      |"
+}
+
+test "each row of a tall pane starts at its left edge, however the row above ended" {
+  (line, shown) =
+    each(("abcd", ".abcd.|"), ("ab\n", ".ab...|"), ("日a", ".日a..|"), ("a\t", ".a....|"))
+  top = each(0, 2, -150)
+  var screen = written(6, 300, "\n......".repeat(300))
+  expect screen.write_in(Rect { column: 1, row: top, width: 4, height: 500 }, line.repeat(501))
+    == line
+  expect picture(screen) == "......|".repeat(max(top, 0)) + shown.repeat(300 - max(top, 0))
+}
