@@ -52,6 +52,17 @@ test "the blank rows above a parked cursor give way before any text does" {
   expect screen.cursor == Position { column: 0, row: height - 1 }
 }
 
+test "a line that ended in the rows that gave way isn't joined to the cursor's" {
+  (spaces, expected) = each((" \n   ", "ab|  |"), ("     ", "ab>  |"))
+  var screen = written(2, 4, "ab{spaces}")
+  expect screen.resize(2, 2) == 0 and picture(screen) == expected
+}
+
+test "a row that's parted from the rest of its line keeps no skipped cell" {
+  var screen = written(4, 3, "abc日\r  \n")
+  expect screen.resize(4, 2) == 0 and screen == written(4, 2, "abc\n")
+}
+
 test "a refused size changes nothing" {
   var screen = written(4, 2, "日本")
   expect screen.resize(1, 2) fails BadSize { width: 1, height: 2 }
