@@ -1,10 +1,7 @@
 # Notes
 
 ## Open questions
-- **Is 15-bit color enough?** Two 24-bit colors and a character can't share 64 bits. A color here is the terminal's default, one of its 256 palette colors, or red, green and blue at five bits each.
-- **Should a screen be allowed a single column?** A double-width character would fit on none of its rows, so for now it's refused.
-- **Should rows that leave the screen be kept?** The spec names no scrollback, so they're dropped.
-- **Should a screen's height have a limit?** It has none, so a size from an untrusted peer can use up the memory.
+None.
 
 ## Rules that must always hold
 1. I never see half of a double-width character. One that doesn't fit moves to the next row.
