@@ -14,6 +14,8 @@ None.
 8. If I paint each span of each run, I've painted every cell that changed, with its own text and style. The text of a row or a span takes just its columns, with no exception.
 9. A valid call never panics or hangs.
 10. A pane shows the same text in the same places wherever I put it, apart from what the screen's edge cuts off.
+11. After each paint, the terminal shows exactly my frame: every cell's text, styles and colors, as my color setting maps them, and the cursor. That's so whether it erases and scrolls with the current background or the default one.
+12. Painting the same frame again, with the cursor as before, sends nothing and allocates nothing.
 
 ## Other rules
 - Widths are those of Stet's `unicode.display_width`. Characters of ambiguous width take one column.
@@ -34,3 +36,11 @@ None.
 - A wrapped line is broken where a line feed is written, where a row's last cell is erased, above a row that's wholly erased, and where scrolling parts two rows. `write_in` neither joins nor breaks lines.
 - A row whose only change is whether it wraps reports its last character as a run. So does one whose last cell changes between a skipped cell and a space.
 - A cursor that has moved makes no run, but `apply` moves it.
+- A painter only appends to my buffer, and never changes my frame.
+- The first paint assumes nothing about the terminal's contents, style, cursor or scroll region. Nor does one after the frame's size changes, or after `forget`.
+- Other paints send what changed, and may print a few unchanged cells where that's shorter than moving past them. A change that the terminal can't show sends nothing: whether a row wraps, or a color that my setting maps to the same one.
+- The default spaces that end a row are erased, and not printed, however few they are. Spaces count as default if my color setting makes them so.
+- After a cell with more than one code point, the cursor is placed outright before anything more is printed or erased.
+- A band of whole rows that has moved is scrolled, and so is each of several that don't overlap. A paint takes time roughly in proportion to the frame's cells.
+- The cursor is hidden while cells are painted or scrolled, but not just to move it. A paint leaves the default style, no scroll region, and the cursor at the frame's, or on the last column if the frame's is past that. It's then visible, unless I ask that paint to leave it hidden.
+- In full color an RGB color is sent as its `rgb24`. In 256 colors it's the nearest to that of xterm's entries 16 to 255, by the sum of squared differences, and the lowest on a tie. Both keep an indexed color. With no colors, every color is the default. All three send the eight styles.
