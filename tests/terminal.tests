@@ -1,0 +1,206 @@
+// A strict terminal for the painter to write to. It behaves as xterm does, takes only the commands
+// that README.md lists, and fails the test at anything that terminals differ on.
+
+import cellgrid { Color, Position, Screen, Style }
+import unicode
+
+pub type Ink = default | indexed(Int) | rgb(Int, Int, Int)
+
+// `modes` holds the numbers that turned its styles on, such as 1 for bold.
+pub data Look { foreground: Ink = :default, background: Ink = :default, modes: Set<Int> = Set() }
+
+// The second half of a wide character has no text.
+pub data Spot { text: Text, look: Look }
+
+// What erasing and scrolling fill with.
+pub type Fill = current_background | default_background
+
+pub data Terminal {
+  width: Int,
+  rows: List<List<Spot>>,
+  fill: Fill,
+  column: Int = 0,
+  row: Int = 0,
+  will_wrap: Bool = false,
+  is_cursor_visible: Bool = true,
+  look: Look = Look {},
+  region: (Int, Int),
+  printed: Text = "",
+  erasures: Int = 0,
+}
+
+// It starts as another program might have left it: full of red `x`, with inverse on and a scroll
+// region of its last two rows.
+pub fn Terminal.spoiled(width: Int, height: Int, fill: Fill) -> Terminal {
+  red = Look { foreground: :indexed(1), background: :indexed(52) }
+  Terminal {
+    width,
+    rows: List.filled(height, List.filled(width, Spot { text: "x", look: red })),
+    fill,
+    column: width - 1,
+    row: height - 1,
+    will_wrap: true,
+    look: Look { ..red, modes: Set.of([7]) },
+    region: (max(height - 2, 0), height),
+  }
+}
+
+pub fn Terminal.text(self, row: Int) -> Text { @rows[row].map(spot => spot.text).join("") }
+
+// `printed` and `erasures` then say what this output did. The frame is only asked which characters
+// make one cluster, since terminals disagree on that.
+pub fn Terminal.receive(edit self, output: Str, frame: Screen) {
+  (@printed, @erasures) = ("", 0)
+  var rest = output
+  while rest.chars.first() is some(char) {
+    if rest.strip_prefix("\u{1b}[") is some(command) {
+      size = command.skip(0, parameter_bytes)
+      @obey(command[..size], command[size..size + 1])
+      rest = command[size + 1..]
+    } else if frame.character_at(@column, @row) is some(character)
+        and character.text.char_count() > 1
+        and rest.starts_with(character.text) {
+      @print(character.text, character.width)
+      rest = rest[character.text.size..]
+    } else {
+      expect not char.is_unsafe_to_print()
+      @print("{char}", unicode.char_width(char))
+      rest = rest[char.utf8_size()..]
+    }
+  }
+}
+
+const parameter_bytes = ascii_set("0123456789;?")
+
+fn Terminal.obey(edit self, parameters: Str, command: Str) {
+  numbers = parameters.split(';').filter_map(number => number.to_int())
+  (first, second) = (numbers.get(0) else 1, numbers.get(1) else 1)
+  match (parameters, command) {
+    ("?25", "h" | "l") => @is_cursor_visible = command == "h"
+    (_, "H") => @move(second - 1, first - 1)
+    (_, "m") => @set_look(numbers)
+    ("", "r") => {
+      @region = (0, @rows.size)
+      @move(0, 0)
+    }
+    ("2", "J") => for row in 0..@rows.size { @erase(row, 0, @width) }
+    else => panic("the terminal doesn't know {parameters}{command}")
+  }
+}
+
+fn Terminal.move(edit self, column: Int, row: Int) {
+  expect 0 <= column < @width and 0 <= row < @rows.size
+  (@column, @row, @will_wrap) = (column, row, false)
+}
+
+fn Terminal.set_look(edit self, numbers: [Int]) {
+  var rest = numbers
+  while rest.first() is some(number) {
+    (ink, size) = match rest {
+      [38 | 48, 5, index, ..] => (Ink.indexed(index), 3)
+      [38 | 48, 2, red, green, blue, ..] => (Ink.rgb(red, green, blue), 5)
+      else => (Ink.default, 1)
+    }
+
+    match number {
+      0 => @look = Look {}
+      1..=5 | 7..=9 => _ = @look.modes.add(number)
+      38 => @look.foreground = ink
+      48 => @look.background = ink
+      else => panic("the terminal has no style {number}")
+    }
+
+    rest = rest[size..]
+  }
+}
+
+fn Terminal.print(edit self, text: Str, width: Int) {
+  expect not @is_cursor_visible and width > 0
+  if @will_wrap or @column + width > @width { panic("{text} wraps from row {@row}") }
+  @cut_around(@row, @column, @column + width)
+  for half in 0..width {
+    @rows[@row][@column + half] = Spot { text: if half == 0 { text } else { "" }, look: @look }
+  }
+
+  @printed.add(text)
+  @will_wrap = @column + width == @width
+  @column = min(@column + width, @width - 1)
+}
+
+fn Terminal.erase(edit self, row: Int, start: Int, end: Int) {
+  expect not @is_cursor_visible
+  @cut_around(row, start, end)
+  for column in start..end { @rows[row][column] = @blank() }
+  @erasures += 1
+}
+
+fn Terminal.blank(self) -> Spot {
+  background = if @fill == :current_background { @look.background } else { :default }
+  Spot { text: " ", look: Look { background } }
+}
+
+// Terminals differ in what they leave of a wide character that's half overwritten.
+fn Terminal.cut_around(edit self, row: Int, start: Int, end: Int) {
+  for column in [start, end] {
+    if column < @width and @rows[row][column].text == "" {
+      @rows[row][column - 1].text = "half"
+      @rows[row][column].text = "half"
+    }
+  }
+}
+
+// Checks all that a paint has to leave behind it, apart from whether the cursor is visible.
+pub fn Terminal.expect_to_show(self, frame: Screen) {
+  expect frame.has_size(@width, @rows.size)
+  for row, spots in @rows {
+    for column, spot in spots {
+      character = frame.character_at(column, row) else panic("the sizes are the same")
+      text = if character.column == column { character.text } else { "" }
+      expect (column, row, spot) == (column, row, Spot { text, look: look_of(character.style) })
+    }
+  }
+
+  expect @look == Look {} and @region == (0, @rows.size) and not @will_wrap
+  expect (@column, @row) == (min(frame.cursor.column, @width - 1), frame.cursor.row)
+}
+
+fn look_of(style: Style) -> Look {
+  var look = Look { foreground: ink_of(style.foreground), background: ink_of(style.background) }
+  modes = [
+    (1, style.bold),
+    (2, style.dim),
+    (3, style.italic),
+    (4, style.underline),
+    (5, style.blink),
+    (7, style.inverse),
+    (8, style.hidden),
+    (9, style.strike),
+  ]
+
+  for (number, is_on) in modes {
+    if is_on { look.modes.add(number) }
+  }
+
+  look
+}
+
+fn ink_of(color: Color) -> Ink {
+  if color.rgb24() is some((red, green, blue)) { return :rgb(red, green, blue) }
+  if color is :indexed(index) { :indexed(index) } else { :default }
+}
+
+test "the terminal keeps its cursor on the last column, and spoils half of a wide character" {
+  var terminal = Terminal.spoiled(4, 1, :default_background)
+  terminal.receive("\u{1b}[?25l\u{1b}[1;3H日", Screen.new(4, 1))
+  expect terminal.text(0) == "xx日" and terminal.column == 3 and terminal.will_wrap
+  terminal.receive("\u{1b}[1;4Hy", Screen.new(4, 1))
+  expect terminal.text(0) == "xxhalfy"
+}
+
+test "the terminal erases with either background" {
+  (fill, background) =
+    each((Fill.current_background, Ink.indexed(4)), (Fill.default_background, Ink.default))
+  var terminal = Terminal.spoiled(2, 1, fill)
+  terminal.receive("\u{1b}[?25l\u{1b}[0;4;48;5;4m\u{1b}[2J", Screen.new(2, 1))
+  expect terminal.rows[0][1] == Spot { text: " ", look: Look { background } }
+}
