@@ -9,6 +9,7 @@ pub module
 must only panic explicitly
 
 import ./src/geometry { visible_part }
+import ./src/painter
 import ./src/pieces { Glyph, Piece, Pieces }
 import ./src/rewrap
 import ./src/row as rows { Row }
@@ -25,6 +26,7 @@ pub type Mask = styles.Mask
 pub type Run = runs.Run
 pub type Position = geometry.Position
 pub type Rect = geometry.Rect
+pub type Painter = painter.Painter
 
 // What a person sees as one character. It starts at `column`, and its width is 1 or 2.
 pub data Character { text: Text, style: Style, column: Size, width: Size }

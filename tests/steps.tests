@@ -4,7 +4,9 @@ import cellgrid { Character, Mask, Position, Rect, Run, Screen, Style, diff, eac
 import random
 import unicode
 import ./model { Letter, Model }
+import ./session { Session }
 import ./splitting { any_text, split }
+import ./terminal { Fill }
 
 table Token       | text: Str      | width: Int {
   letter          | "a"            | 1
@@ -197,13 +199,13 @@ test "a screen and its patched copy agree with the model" (frames: List<List<Ste
   play(frames, :small, edit rng)
 }
 
+fn draw_frames(count: Size, edit rng: random.Rng) -> List<List<Step>> {
+  List.filled_by(count, _ => List.filled_by(rng.below(4), _ => Step.all[rng.below(Step.all.size)]))
+}
+
 fn play_session(frame_count: Size, scale: Scale, seed: u32) {
   var rng = random.new(seed)
-  frames = List.filled_by(frame_count, _ => {
-    List.filled_by(rng.below(4), _ => Step.all[rng.below(Step.all.size)])
-  })
-
-  play(frames, scale, edit rng)
+  play(draw_frames(frame_count, edit rng), scale, edit rng)
 }
 
 test "they still agree after a long session" {
@@ -219,4 +221,38 @@ test "they agree on long rows, with text of every kind" (seed: u32) {
 test "they agree after a long session on long rows" {
   set_time_limit(120s)
   play_session(150, :large, 1)
+}
+
+// Paints what each list of steps draws, with now and then a terminal that something else wrote to.
+fn paint_frames(frames: [List<Step>], scale: Scale, edit rng: random.Rng) {
+  width = scale.widths[0]
+  var screen = Screen.new(width, 4), model = Model.new(width, 4)
+  var session = Session.new(screen, Fill.all[rng.below(2)])
+  for steps in frames {
+    (width_before, height_before) = (screen.width, screen.height)
+    for step in steps { take_step(step, scale, edit rng, edit screen, edit model) }
+    if not screen.has_size(width_before, height_before) {
+      session.spoil(screen)
+    } else if rng.below(20) == 0 {
+      session.spoil(screen)
+      session.painter.forget()
+    }
+
+    hide_cursor = rng.below(4) == 0
+    session.paint(screen, hide_cursor)
+    expect session.paint(screen, hide_cursor) == ""
+  }
+}
+
+test "a terminal shows each frame that's painted" (frames: List<List<Step>>, seed: u32) {
+  set_time_limit(120s)
+  var rng = random.new(seed)
+  paint_frames(frames, :small, edit rng)
+}
+
+test "it still does after a long session, and on long rows with text of every kind" {
+  set_time_limit(120s)
+  (frame_count, scale) = each((2000, Scale.small), (300, Scale.large))
+  var rng = random.new(1)
+  paint_frames(draw_frames(frame_count, edit rng), scale, edit rng)
 }

@@ -1,0 +1,78 @@
+// Works out what a terminal needs to get from one frame to the next.
+
+import ../cellgrid { Screen }
+import ./geometry { Position }
+import ./pen { Pen }
+import ./row { Row, Width }
+import ./run as runs
+
+// Keeps track of what one terminal shows. It has no lines while that isn't known.
+pub type Painter { width: Width, lines: List<Line>, pen: Pen }
+  claim every line in @lines { line.has_width(@width) }
+
+// One row of the terminal. `given` is that of the latest frame, and `wanted` is just what a
+// terminal can show of it. `shown` only differs from `wanted` during a paint.
+type Line { given: Row, wanted: Row, shown: Row, is_changed: Bool }
+
+spec fn Line.has_width(self, width: Int) -> Bool {
+  @given.cells.size == width and @wanted.cells.size == width and @shown.cells.size == width
+}
+
+pub fn Painter.new() -> Painter { Painter { width: 2, lines: [], pen: Pen.new() } }
+
+// Makes the next paint assume nothing about the terminal. Call it when something else wrote there.
+pub fn Painter.forget(edit self) { @lines.clear() }
+
+// Appends what makes the terminal show `frame`. The terminal has to have the frame's size, and to
+// be sent the output of every paint, in order.
+pub fn Painter.paint(edit self, frame: Screen, edit out: Text, hide_cursor: Bool = false) {
+  if not frame.has_size(@width, @lines.size) { @start_afresh(frame, edit out) }
+  for row, edit line in @lines {
+    line.receive(runs.source_of(frame.row(row)))
+    if not line.is_changed { continue }
+    paint_row(line.shown, line.wanted, row, edit @pen, edit out)
+    line.shown.repaint(line.wanted, 0, @width)
+  }
+
+  @pen.rest_at(cursor_of(frame), not hide_cursor, edit out)
+}
+
+fn cursor_of(frame: Screen) -> Position {
+  Position { ..frame.cursor, column: min(frame.cursor.column, frame.width - 1) }
+}
+
+fn Painter.start_afresh(edit self, frame: Screen, edit out: Text) {
+  claim frame.has_size(@width, @lines.size)
+
+  @pen.reset(edit out)
+  @lines.clear()  // The new lines can then have the old ones' memory.
+  blank = Row.new(frame.width)
+  line = Line { given: blank, wanted: blank, shown: blank, is_changed: false }
+  (@width, @lines) = (frame.width, List.filled(frame.height, line))
+}
+
+fn Line.receive(edit self, source: Row) {
+  spec width = source.cells.size
+  proved require @has_width(width)
+  claim @has_width(width)
+
+  @is_changed = source.next_change(@given, 0) is not none
+  if not @is_changed { return }
+  @given.repaint(source, 0, source.cells.size)
+  @wanted.repaint(source, 0, source.cells.size)
+  @wanted.end_line()
+}
+
+// A run that overwrites half of a wide character always takes in the other half, which has changed
+// too. So it doesn't matter what the terminal would leave of that.
+fn paint_row(before: Row, after: Row, row: Size, edit pen: Pen, edit out: Text) {
+  require before.cells.size == after.cells.size
+
+  var column = 0
+  while after.next_change(before, column) is some((start, end)) {
+    decreases after.cells.size - column
+
+    pen.print(after, row, start, end, edit out)
+    column = end
+  }
+}

@@ -1,0 +1,84 @@
+// The commands that go to a terminal. Nothing else in the package writes one.
+
+import ./geometry { Position }
+import ./row { Row }
+import ./style { Color, StyleBits, unpack }
+
+// The terminal's cursor and current style, as the commands so far have left them. `place` is none
+// where terminals differ, or where it isn't known.
+pub type Pen { pub readonly place: Position?, pub readonly is_visible: Bool, style: StyleBits }
+
+const csi = "\u{1b}["
+
+// Stands for a terminal that hasn't been reset yet.
+pub fn Pen.new() -> Pen { Pen { place: none, is_visible: true, style: 0 } }
+
+// Leaves any terminal blank, with the default style, no scroll region and a hidden cursor.
+pub fn Pen.reset(edit self, edit out: Text) {
+  out.add("{csi}?25l{csi}0m{csi}r{csi}2J")
+  self = Pen { place: none, is_visible: false, style: 0 }
+}
+
+// Prints some whole characters of the screen's row `row`.
+pub fn Pen.print(edit self, line: Row, row: Size, start: Size, end: Size, edit out: Text) {
+  require start < end <= line.cells.size
+
+  @set_visible(false, edit out)
+  @move_to(Position { column: start, row }, edit out)
+  var at = start
+  while at < end {
+    decreases end - at
+
+    next = line.style_end(at, end)
+    @set_style(line.cells[at].style_bits(), edit out)
+    line.add_text(at, next, edit out)
+    at = next
+  }
+
+  // After the last column, the cursor is waiting to wrap until it's placed again.
+  @place = if end < line.cells.size { Position { column: end, row } } else { none }
+}
+
+// Ends a paint.
+pub fn Pen.rest_at(edit self, place: Position, is_visible: Bool, edit out: Text) {
+  if not is_visible { @set_visible(false, edit out) }
+  @set_style(0, edit out)
+  @move_to(place, edit out)
+  @set_visible(is_visible, edit out)
+}
+
+fn Pen.set_visible(edit self, is_visible: Bool, edit out: Text) {
+  if @is_visible == is_visible { return }
+  out.add("{csi}?25{if is_visible { "h" } else { "l" }}")
+  @is_visible = is_visible
+}
+
+fn Pen.move_to(edit self, place: Position, edit out: Text) {
+  if @place == place { return }
+  out.add("{csi}{place.row + 1};{place.column + 1}H")
+  @place = place
+}
+
+// Each style starts from the default, since bold and dim can't be turned off separately.
+fn Pen.set_style(edit self, bits: StyleBits, edit out: Text) {
+  if @style == bits { return }
+  style = unpack(bits)
+  out.add("{csi}0")
+  if style.bold { out.add(";1") }
+  if style.dim { out.add(";2") }
+  if style.italic { out.add(";3") }
+  if style.underline { out.add(";4") }
+  if style.blink { out.add(";5") }
+  if style.inverse { out.add(";7") }
+  if style.hidden { out.add(";8") }
+  if style.strike { out.add(";9") }
+  add_color(style.foreground, ";38", edit out)
+  add_color(style.background, ";48", edit out)
+  out.add("m")
+  @style = bits
+}
+
+fn add_color(color: Color, layer: Str, edit out: Text) {
+  if color is :indexed(index) { out.add("{layer};5;{index}") }
+  if color.rgb24() is some((red, green, blue)) { out.add("{layer};2;{red};{green};{blue}") }
+}

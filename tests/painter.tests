@@ -1,0 +1,81 @@
+import cellgrid { Rect, Screen, Style }
+import ./helpers { written }
+import ./session { Session }
+import ./terminal { Fill }
+
+test "the first paint assumes nothing, and nor does one after forgetting" {
+  var frame = Screen.new(6, 3)
+  frame.write("ab日", Style { bold: true })
+  var session = Session.new(frame, each(Fill.all))
+  session.paint(frame)
+  expect session.terminal.text(0) == "ab日  " and session.terminal.text(2) == "      "
+  expect (session.terminal.column, session.terminal.row) == (4, 0)
+  expect session.paint(frame) == ""
+
+  frame.move_to(0, 1)
+  session.paint(frame)
+  expect session.terminal.printed == "" and session.terminal.erasures == 0
+  expect session.paint(frame, hide_cursor: true) == "\u{1b}[?25l"
+  expect session.paint(frame, hide_cursor: true) == ""
+
+  session.spoil(frame)
+  session.painter.forget()
+  session.paint(frame, hide_cursor: each(false, true))
+}
+
+test "the last column neither wraps nor scrolls, and a new size is painted afresh" {
+  var frame = written(4, 2, "abcdefgh")
+  var session = Session.new(frame, each(Fill.all))
+  session.paint(frame)
+  expect session.terminal.text(0) == "abcd" and session.terminal.text(1) == "efgh"
+  expect (session.terminal.column, session.terminal.row) == (3, 1)
+  for (column, text, expected) in [(2, "日", "ef日"), (3, "x", "ef x")] {
+    frame.move_to(column, 1)
+    frame.write(text)
+    session.paint(frame)
+    expect session.terminal.text(0) == "abcd" and session.terminal.text(1) == expected
+  }
+
+  _ = frame.resize(8, 2)
+  session.spoil(frame)
+  session.paint(frame)
+  expect session.terminal.text(0) == "abcdef x" and session.terminal.text(1) == "        "
+}
+
+test "only what changed is printed" {
+  var session = Session.new(Screen.new(20, 2), :default_background)
+  session.paint(written(20, 2, "one two three\nfour"))
+  session.paint(written(20, 2, "One two threE\nfour"))
+  expect session.terminal.printed == "OE"
+}
+
+test "whether a row wraps isn't sent" {
+  var session = Session.new(Screen.new(3, 2), :default_background)
+  session.paint(written(3, 2, "ab日"))
+  expect session.paint(written(3, 2, "ab\n日")) == ""
+}
+
+test "each style is sent by itself, and doesn't leak into the next cell" {
+  style = each(
+    Style { bold: true },
+    Style { dim: true },
+    Style { italic: true },
+    Style { underline: true },
+    Style { blink: true },
+    Style { inverse: true },
+    Style { hidden: true },
+    Style { strike: true },
+    Style { foreground: :indexed(0) },
+    Style { background: :indexed(255) },
+    Style { foreground: :rgb15(0, 0, 0), background: :rgb15(31, 1, 2) },
+  )
+
+  var frame = Screen.new(4, 1)
+  for _ in 0..2 {
+    frame.write("a", style)
+    frame.write("b")
+  }
+
+  var session = Session.new(frame, :default_background)
+  session.paint(frame)
+}

@@ -1,0 +1,26 @@
+// A painter and the terminal that all of its output goes to.
+
+import cellgrid { Painter, Screen }
+import ./terminal { Fill, Terminal }
+
+pub data Session { painter: Painter, terminal: Terminal }
+
+pub fn Session.new(frame: Screen, fill: Fill) -> Session {
+  Session { painter: Painter.new(), terminal: Terminal.spoiled(frame.width, frame.height, fill) }
+}
+
+// Checks that the terminal then shows the frame, and returns what was sent.
+pub fn Session.paint(edit self, frame: Screen, hide_cursor: Bool = false) -> ignorable Text {
+  var out = "earlier"
+  @painter.paint(frame, edit out, hide_cursor)
+  sent = out.strip_prefix("earlier") else panic("a paint only appends")
+  @terminal.receive(sent, frame)
+  @terminal.expect_to_show(frame)
+  expect @terminal.is_cursor_visible == not hide_cursor
+  sent
+}
+
+// Also gives the terminal the frame's size.
+pub fn Session.spoil(edit self, frame: Screen) {
+  @terminal = Terminal.spoiled(frame.width, frame.height, @terminal.fill)
+}
