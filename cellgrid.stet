@@ -8,6 +8,7 @@ pub module
 // Every index, sum and `require` in the package has to be proved, in code that's added later too.
 must only panic explicitly
 
+import ./src/colors
 import ./src/geometry { visible_part }
 import ./src/painter
 import ./src/pieces { Glyph, Piece, Pieces }
@@ -27,6 +28,7 @@ pub type Run = runs.Run
 pub type Position = geometry.Position
 pub type Rect = geometry.Rect
 pub type Painter = painter.Painter
+pub type Colors = colors.Colors
 
 // What a person sees as one character. It starts at `column`, and its width is 1 or 2.
 pub data Character { text: Text, style: Style, column: Size, width: Size }

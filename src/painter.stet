@@ -1,13 +1,15 @@
 // Works out what a terminal needs to get from one frame to the next.
 
 import ../cellgrid { Screen }
+import ./colors { Colors, map_style }
 import ./geometry { Position }
 import ./pen { Pen }
-import ./row { Row, Width }
+import ./row { Row, Width, min_width }
 import ./run as runs
+import ./style { Mask, pack, pack_mask }
 
 // Keeps track of what one terminal shows. It has no lines while that isn't known.
-pub type Painter { width: Width, lines: List<Line>, pen: Pen }
+pub type Painter { colors: Colors, width: Width, lines: List<Line>, pen: Pen }
   claim every line in @lines { line.has_width(@width) }
 
 // One row of the terminal. `given` is that of the latest frame, and `wanted` is just what a
@@ -18,7 +20,9 @@ spec fn Line.has_width(self, width: Int) -> Bool {
   @given.cells.size == width and @wanted.cells.size == width and @shown.cells.size == width
 }
 
-pub fn Painter.new() -> Painter { Painter { width: 2, lines: [], pen: Pen.new() } }
+pub fn Painter.new(colors: Colors = :full) -> Painter {
+  Painter { colors, width: min_width, lines: [], pen: Pen.new() }
+}
 
 // Makes the next paint assume nothing about the terminal. Call it when something else wrote there.
 pub fn Painter.forget(edit self) { @lines.clear() }
@@ -28,7 +32,7 @@ pub fn Painter.forget(edit self) { @lines.clear() }
 pub fn Painter.paint(edit self, frame: Screen, edit out: Text, hide_cursor: Bool = false) {
   if not frame.has_size(@width, @lines.size) { @start_afresh(frame, edit out) }
   for row, edit line in @lines {
-    line.receive(runs.source_of(frame.row(row)))
+    line.receive(runs.source_of(frame.row(row)), @colors)
     if not line.is_changed { continue }
     paint_row(line.shown, line.wanted, row, edit @pen, edit out)
     line.shown.repaint(line.wanted, 0, @width)
@@ -51,7 +55,7 @@ fn Painter.start_afresh(edit self, frame: Screen, edit out: Text) {
   (@width, @lines) = (frame.width, List.filled(frame.height, line))
 }
 
-fn Line.receive(edit self, source: Row) {
+fn Line.receive(edit self, source: Row, colors: Colors) {
   spec width = source.cells.size
   proved require @has_width(width)
   claim @has_width(width)
@@ -61,6 +65,21 @@ fn Line.receive(edit self, source: Row) {
   @given.repaint(source, 0, source.cells.size)
   @wanted.repaint(source, 0, source.cells.size)
   @wanted.end_line()
+  if colors != :full { recolor(edit @wanted, colors) }
+}
+
+fn recolor(edit row: Row, colors: Colors) {
+  claim row.cells.size == old row.cells.size
+
+  var start = 0
+  while start < row.cells.size {
+    decreases row.cells.size - start
+
+    end = row.style_end(start, row.cells.size)
+    style = map_style(row.cells[start].style(), colors)
+    row.restyle(start, end, pack(style), pack_mask(Mask.all()))
+    start = end
+  }
 }
 
 // A run that overwrites half of a wide character always takes in the other half, which has changed

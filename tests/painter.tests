@@ -1,4 +1,4 @@
-import cellgrid { Rect, Screen, Style }
+import cellgrid { Screen, Style }
 import ./helpers { written }
 import ./session { Session }
 import ./terminal { Fill }

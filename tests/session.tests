@@ -1,12 +1,13 @@
 // A painter and the terminal that all of its output goes to.
 
-import cellgrid { Painter, Screen }
+import cellgrid { Colors, Painter, Screen }
 import ./terminal { Fill, Terminal }
 
-pub data Session { painter: Painter, terminal: Terminal }
+pub data Session { painter: Painter, colors: Colors, terminal: Terminal }
 
-pub fn Session.new(frame: Screen, fill: Fill) -> Session {
-  Session { painter: Painter.new(), terminal: Terminal.spoiled(frame.width, frame.height, fill) }
+pub fn Session.new(frame: Screen, fill: Fill, colors: Colors = :full) -> Session {
+  terminal = Terminal.spoiled(frame.width, frame.height, fill)
+  Session { painter: Painter.new(colors), colors, terminal }
 }
 
 // Checks that the terminal then shows the frame, and returns what was sent.
@@ -15,7 +16,7 @@ pub fn Session.paint(edit self, frame: Screen, hide_cursor: Bool = false) -> ign
   @painter.paint(frame, edit out, hide_cursor)
   sent = out.strip_prefix("earlier") else panic("a paint only appends")
   @terminal.receive(sent, frame)
-  @terminal.expect_to_show(frame)
+  @terminal.expect_to_show(frame, @colors)
   expect @terminal.is_cursor_visible == not hide_cursor
   sent
 }

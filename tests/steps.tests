@@ -1,6 +1,6 @@
 // Takes generated steps on a screen and on the model, and checks every rule after each.
 
-import cellgrid { Character, Mask, Position, Rect, Run, Screen, Style, diff, each_change }
+import cellgrid { Character, Colors, Mask, Position, Rect, Run, Screen, Style, diff, each_change }
 import random
 import unicode
 import ./model { Letter, Model }
@@ -224,10 +224,10 @@ test "they agree after a long session on long rows" {
 }
 
 // Paints what each list of steps draws, with now and then a terminal that something else wrote to.
-fn paint_frames(frames: [List<Step>], scale: Scale, edit rng: random.Rng) {
+fn paint_frames(frames: [List<Step>], scale: Scale, colors: Colors, edit rng: random.Rng) {
   width = scale.widths[0]
   var screen = Screen.new(width, 4), model = Model.new(width, 4)
-  var session = Session.new(screen, Fill.all[rng.below(2)])
+  var session = Session.new(screen, Fill.all[rng.below(2)], colors)
   for steps in frames {
     (width_before, height_before) = (screen.width, screen.height)
     for step in steps { take_step(step, scale, edit rng, edit screen, edit model) }
@@ -244,15 +244,15 @@ fn paint_frames(frames: [List<Step>], scale: Scale, edit rng: random.Rng) {
   }
 }
 
-test "a terminal shows each frame that's painted" (frames: List<List<Step>>, seed: u32) {
+test "a terminal shows each frame" (frames: List<List<Step>>, colors: Colors, seed: u32) {
   set_time_limit(120s)
   var rng = random.new(seed)
-  paint_frames(frames, :small, edit rng)
+  paint_frames(frames, :small, colors, edit rng)
 }
 
 test "it still does after a long session, and on long rows with text of every kind" {
   set_time_limit(120s)
   (frame_count, scale) = each((2000, Scale.small), (300, Scale.large))
   var rng = random.new(1)
-  paint_frames(draw_frames(frame_count, edit rng), scale, edit rng)
+  paint_frames(draw_frames(frame_count, edit rng), scale, each(Colors.all), edit rng)
 }

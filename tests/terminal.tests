@@ -1,7 +1,7 @@
 // A strict terminal for the painter to write to. It behaves as xterm does, takes only the commands
 // that README.md lists, and fails the test at anything that terminals differ on.
 
-import cellgrid { Color, Position, Screen, Style }
+import cellgrid { Color, Colors, Screen, Style }
 import unicode
 
 pub type Ink = default | indexed(Int) | rgb(Int, Int, Int)
@@ -150,13 +150,14 @@ fn Terminal.cut_around(edit self, row: Int, start: Int, end: Int) {
 }
 
 // Checks all that a paint has to leave behind it, apart from whether the cursor is visible.
-pub fn Terminal.expect_to_show(self, frame: Screen) {
+pub fn Terminal.expect_to_show(self, frame: Screen, colors: Colors) {
   expect frame.has_size(@width, @rows.size)
   for row, spots in @rows {
     for column, spot in spots {
       character = frame.character_at(column, row) else panic("the sizes are the same")
       text = if character.column == column { character.text } else { "" }
-      expect (column, row, spot) == (column, row, Spot { text, look: look_of(character.style) })
+      look = look_of(character.style, colors)
+      expect (column, row, spot) == (column, row, Spot { text, look })
     }
   }
 
@@ -164,8 +165,12 @@ pub fn Terminal.expect_to_show(self, frame: Screen) {
   expect (@column, @row) == (min(frame.cursor.column, @width - 1), frame.cursor.row)
 }
 
-fn look_of(style: Style) -> Look {
-  var look = Look { foreground: ink_of(style.foreground), background: ink_of(style.background) }
+fn look_of(style: Style, colors: Colors) -> Look {
+  var look = Look {
+    foreground: ink_of(style.foreground, colors),
+    background: ink_of(style.background, colors),
+  }
+
   modes = [
     (1, style.bold),
     (2, style.dim),
@@ -184,9 +189,29 @@ fn look_of(style: Style) -> Look {
   look
 }
 
-fn ink_of(color: Color) -> Ink {
-  if color.rgb24() is some((red, green, blue)) { return :rgb(red, green, blue) }
-  if color is :indexed(index) { :indexed(index) } else { :default }
+fn ink_of(color: Color, colors: Colors) -> Ink {
+  if colors == :no_color { return :default }
+  if color is :indexed(index) { return :indexed(index) }
+  (red, green, blue) = color.rgb24() else return :default
+  if colors == :full { return :rgb(red, green, blue) }
+
+  var best = (Int.max_value(), 0)
+  for at, (r, g, b) in palette {
+    distance = (r - red) * (r - red) + (g - green) * (g - green) + (b - blue) * (b - blue)
+    if distance < best.0 { best = (distance, 16 + at) }
+  }
+
+  :indexed(best.1)
+}
+
+// Entries 16 to 255, by the formulas in xterm's 256colres.pl.
+const palette: List<(Int, Int, Int)> = List.filled_by(
+  216,
+  at => (cube_level(at / 36), cube_level(at / 6 % 6), cube_level(at % 6)),
+) + List.filled_by(24, at => (at * 10 + 8, at * 10 + 8, at * 10 + 8))
+
+fn cube_level(step: Int) -> Int {
+  if step == 0 { 0 } else { step * 40 + 55 }
 }
 
 test "the terminal keeps its cursor on the last column, and spoils half of a wide character" {
