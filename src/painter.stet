@@ -1,6 +1,7 @@
 // Works out what a terminal needs to get from one frame to the next.
 
 import ../cellgrid { Screen }
+import ./cell { Cell }
 import ./colors { Colors, map_style }
 import ./geometry { Position }
 import ./pen { Pen }
@@ -87,11 +88,18 @@ fn recolor(edit row: Row, colors: Colors) {
 fn paint_row(before: Row, after: Row, row: Size, edit pen: Pen, edit out: Text) {
   require before.cells.size == after.cells.size
 
+  blank_from = start_of_blanks(after)
   var column = 0
   while after.next_change(before, column) is some((start, end)) {
     decreases after.cells.size - column
 
-    pen.print(after, row, start, end, edit out)
+    if start < blank_from { pen.print(after, row, start, min(end, blank_from), edit out) }
+    if end > blank_from { return pen.erase_rest(after, row, blank_from, edit out) }
     column = end
   }
+}
+
+// Returns the column from which a row has only default spaces.
+fn start_of_blanks(row: Row) -> Size {
+  if row.cells.find_last_where(cell => cell != Cell.blank(0)) is some(last) { last + 1 } else { 0 }
 }

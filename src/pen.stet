@@ -24,7 +24,7 @@ pub fn Pen.print(edit self, line: Row, row: Size, start: Size, end: Size, edit o
   require start < end <= line.cells.size
 
   @set_visible(false, edit out)
-  @move_to(Position { column: start, row }, edit out)
+  @move_along(line, Position { column: start, row }, edit out)
   var at = start
   while at < end {
     decreases end - at
@@ -37,6 +37,16 @@ pub fn Pen.print(edit self, line: Row, row: Size, start: Size, end: Size, edit o
 
   // After the last column, the cursor is waiting to wrap until it's placed again.
   @place = if end < line.cells.size { Position { column: end, row } } else { none }
+}
+
+// Fills a row with default spaces from `start` to its end.
+pub fn Pen.erase_rest(edit self, line: Row, row: Size, start: Size, edit out: Text) {
+  require start < line.cells.size
+
+  @set_visible(false, edit out)
+  @move_along(line, Position { column: start, row }, edit out)
+  @set_style(0, edit out)  // Some terminals erase with the current background.
+  out.add("{csi}K")
 }
 
 // Ends a paint.
@@ -56,6 +66,27 @@ fn Pen.set_visible(edit self, is_visible: Bool, edit out: Text) {
 fn Pen.move_to(edit self, place: Position, edit out: Text) {
   if @place == place { return }
   out.add("{csi}{place.row + 1};{place.column + 1}H")
+  @place = place
+}
+
+// The shortest command that moves right takes four bytes.
+const most_reprinted = 3
+
+// Moves to a place in `line`, whose cells to the left of it are already on the terminal.
+fn Pen.move_along(edit self, line: Row, place: Position, edit out: Text) {
+  require place.column < line.cells.size
+
+  start = @place else return @move_to(place, edit out)
+  if start.row != place.row or start.column >= place.column { return @move_to(place, edit out) }
+
+  passed = line.cells[start.column..place.column]
+  if passed.size <= most_reprinted
+      and passed.all(cell => cell.is_ascii() and cell.style_bits() == @style) {
+    line.add_text(start.column, place.column, edit out)
+  } else {
+    out.add("{csi}{passed.size}C")
+  }
+
   @place = place
 }
 

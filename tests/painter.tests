@@ -1,4 +1,4 @@
-import cellgrid { Screen, Style }
+import cellgrid { Mask, Rect, Screen, Style }
 import ./helpers { written }
 import ./session { Session }
 import ./terminal { Fill }
@@ -78,4 +78,43 @@ test "each style is sent by itself, and doesn't leak into the next cell" {
 
   var session = Session.new(frame, :default_background)
   session.paint(frame)
+}
+
+test "a few unchanged cells are printed only where that's shorter than moving" {
+  var session = Session.new(Screen.new(20, 1), :default_background)
+  session.paint(written(20, 1, "a123b1234c─d"))
+  session.paint(written(20, 1, "A123B1234C─D"))
+  expect session.terminal.printed == "A123BCD"
+}
+
+test "the default spaces that end a row are erased, and styled ones are printed" {
+  var frame = written(200, 2, "abcdefghij".repeat(20))
+  var session = Session.new(frame, each(Fill.all))
+  session.paint(frame)
+  frame.clear()
+  frame.write("ok")
+  expect session.paint(frame).size <= 50
+  expect session.terminal.printed == "ok"
+
+  spaces = Rect { column: 2, row: 0, width: 198, height: 1 }
+  frame.restyle(spaces, Style { underline: true, background: :indexed(4) }, Mask.all())
+  session.paint(frame)
+}
+
+test "the end of a row is erased in the default style, whatever was printed before it" {
+  var frame = written(20, 1, "abcdefghijklmnopqrst")
+  var session = Session.new(frame, each(Fill.all))
+  session.paint(frame)
+  frame.clear()
+  frame.write("ok", Style { background: :indexed(4) })
+  session.paint(frame)
+}
+
+test "with no colors, colored spaces are erased too" {
+  var frame = written(20, 1, "abcdefghijklmnopqrst")
+  var session = Session.new(frame, :current_background, :no_color)
+  session.paint(frame)
+  frame.clear(Style { background: :indexed(4) })
+  session.paint(frame)
+  expect session.terminal.printed == ""
 }

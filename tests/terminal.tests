@@ -78,6 +78,14 @@ fn Terminal.obey(edit self, parameters: Str, command: Str) {
   match (parameters, command) {
     ("?25", "h" | "l") => @is_cursor_visible = command == "h"
     (_, "H") => @move(second - 1, first - 1)
+    (_, "C") => {
+      expect not @will_wrap and first > 0
+      @move(@column + first, @row)
+    }
+    ("", "K") => {
+      expect not @will_wrap
+      @erase(@row, @column, @width)
+    }
     (_, "m") => @set_look(numbers)
     ("", "r") => {
       @region = (0, @rows.size)
