@@ -1,5 +1,6 @@
 // The commands that go to a terminal. Nothing else in the package writes one.
 
+import unicode
 import ./geometry { Position }
 import ./row { Row }
 import ./style { Color, StyleBits, unpack }
@@ -24,19 +25,63 @@ pub fn Pen.print(edit self, line: Row, row: Size, start: Size, end: Size, edit o
   require start < end <= line.cells.size
 
   @set_visible(false, edit out)
-  @move_along(line, Position { column: start, row }, edit out)
   var at = start
   while at < end {
     decreases end - at
 
-    next = line.style_end(at, end)
-    @set_style(line.cells[at].style_bits(), edit out)
-    line.add_text(at, next, edit out)
-    at = next
+    first = line.cells[at]
+    @move_along(line, Position { column: at, row }, edit out)
+    @set_style(first.style_bits(), edit out)
+    if first.is_cluster() {
+      at = print_cluster(line, at, edit out)
+      @place = none
+    } else {
+      next = end_of_span(line, at, end)
+      line.add_text(at, next, edit out)
+      at = next
+
+      // After the last column, the cursor is waiting to wrap until it's placed again.
+      @place = if at < line.cells.size { Position { column: at, row } } else { none }
+    }
+  }
+}
+
+// Returns where another style or a cluster starts, or `end` if that comes first.
+fn end_of_span(line: Row, start: Size, end: Size) -> Size {
+  require start < end <= line.cells.size
+
+  style = line.cells[start].style_bits()
+  for at in start + 1..end {
+    if line.cells[at].is_cluster() or line.cells[at].style_bits() != style { return at }
   }
 
-  // After the last column, the cursor is waiting to wrap until it's placed again.
-  @place = if end < line.cells.size { Position { column: end, row } } else { none }
+  end
+}
+
+// Returns the column after it. A terminal may give a cluster more columns than we do, or fewer.
+fn print_cluster(line: Row, column: Size, edit out: Text) -> Size {
+  require column < line.cells.size, line.cells[column].is_cluster()
+
+  end = line.whole_characters(column, column + 1).1
+
+  // One that it draws narrow would leave an old character in its second column.
+  if end - column == 2 { out.add("{csi}2X") }
+
+  // One that it draws piece by piece could wrap, and scroll the whole screen.
+  could_wrap = not fits_in_pieces(line.cluster_at(column), line.cells.size - column)
+  if could_wrap { out.add("{csi}?7l") }
+  line.add_text(column, end, edit out)
+  if could_wrap { out.add("{csi}?7h") }
+  end
+}
+
+fn fits_in_pieces(cluster: Str, columns: Size) -> Bool {
+  var room = columns
+  for char in cluster.chars {
+    room = Size.of(room - unicode.char_width(char)) else return false
+  }
+
+  true
 }
 
 // Fills a row with default spaces from `start` to its end.

@@ -105,6 +105,12 @@ pub fn Row.fitting_end(self, start: Size, room: Size) -> Size {
   end - Int(not @is_boundary(end))
 }
 
+pub fn Row.cluster_at(self, column: Size) -> Str {
+  require column < @cells.size, @cells[column].is_cluster()
+
+  @clusters.at(@cells[column].code())
+}
+
 // The UTF-8 of one cell. The second half of a wide character has none.
 pub spec fn Row.text_at(self, column: Int) -> [u8] {
   opaque

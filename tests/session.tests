@@ -10,12 +10,18 @@ pub fn Session.new(frame: Screen, fill: Fill, colors: Colors = :full) -> Session
   Session { painter: Painter.new(colors), colors, terminal }
 }
 
-// Checks that the terminal then shows the frame, and returns what was sent.
-pub fn Session.paint(edit self, frame: Screen, hide_cursor: Bool = false) -> ignorable Text {
+// Returns what was sent.
+pub fn Session.send(edit self, frame: Screen, hide_cursor: Bool = false) -> ignorable Text {
   var out = "earlier"
   @painter.paint(frame, edit out, hide_cursor)
   sent = out.strip_prefix("earlier") else panic("a paint only appends")
   @terminal.receive(sent, frame)
+  sent
+}
+
+// Like `send`, and checks that the terminal then shows the frame.
+pub fn Session.paint(edit self, frame: Screen, hide_cursor: Bool = false) -> ignorable Text {
+  sent = @send(frame, hide_cursor)
   @terminal.expect_to_show(frame, @colors)
   expect @terminal.is_cursor_visible == not hide_cursor
   sent

@@ -19,9 +19,12 @@ pub data Terminal {
   width: Int,
   rows: List<List<Spot>>,
   fill: Fill,
+  joins_clusters: Bool = true,  // Otherwise each character takes its own width, as in xterm.
   column: Int = 0,
   row: Int = 0,
   will_wrap: Bool = false,
+  is_wrapping_on: Bool = true,
+  is_after_cluster: Bool = false,
   is_cursor_visible: Bool = true,
   look: Look = Look {},
   region: (Int, Int),
@@ -60,7 +63,7 @@ pub fn Terminal.receive(edit self, output: Str, frame: Screen) {
     } else if frame.character_at(@column, @row) is some(character)
         and character.text.char_count() > 1
         and rest.starts_with(character.text) {
-      @print(character.text, character.width)
+      @print_cluster(character.text, character.width)
       rest = rest[character.text.size..]
     } else {
       expect not char.is_unsafe_to_print()
@@ -77,14 +80,19 @@ fn Terminal.obey(edit self, parameters: Str, command: Str) {
   (first, second) = (numbers.get(0) else 1, numbers.get(1) else 1)
   match (parameters, command) {
     ("?25", "h" | "l") => @is_cursor_visible = command == "h"
+    ("?7", "h" | "l") => @is_wrapping_on = command == "h"
     (_, "H") => @move(second - 1, first - 1)
     (_, "C") => {
-      expect not @will_wrap and first > 0
+      expect @is_column_sure() and first > 0
       @move(@column + first, @row)
     }
     ("", "K") => {
-      expect not @will_wrap
+      expect @is_column_sure()
       @erase(@row, @column, @width)
+    }
+    (_, "X") => {
+      expect @is_column_sure()
+      @erase(@row, @column, @column + first)
     }
     (_, "m") => @set_look(numbers)
     ("", "r") => {
@@ -98,8 +106,10 @@ fn Terminal.obey(edit self, parameters: Str, command: Str) {
 
 fn Terminal.move(edit self, column: Int, row: Int) {
   expect 0 <= column < @width and 0 <= row < @rows.size
-  (@column, @row, @will_wrap) = (column, row, false)
+  (@column, @row, @will_wrap, @is_after_cluster) = (column, row, false, false)
 }
+
+fn Terminal.is_column_sure(self) -> Bool { not @will_wrap and not @is_after_cluster }
 
 fn Terminal.set_look(edit self, numbers: [Int]) {
   var rest = numbers
@@ -122,9 +132,25 @@ fn Terminal.set_look(edit self, numbers: [Int]) {
   }
 }
 
+fn Terminal.print_cluster(edit self, text: Str, width: Int) {
+  if @joins_clusters {
+    @print(text, width)
+  } else {
+    for char in text.chars {
+      if unicode.char_width(char) > 0 { @print("{char}", unicode.char_width(char)) }
+    }
+  }
+
+  @is_after_cluster = true
+}
+
 fn Terminal.print(edit self, text: Str, width: Int) {
-  expect not @is_cursor_visible and width > 0
-  if @will_wrap or @column + width > @width { panic("{text} wraps from row {@row}") }
+  expect not @is_cursor_visible and not @is_after_cluster and width > 0
+  if @will_wrap or @column + width > @width {
+    if @is_wrapping_on { panic("{text} wraps from row {@row}") }
+    return
+  }
+
   @cut_around(@row, @column, @column + width)
   for half in 0..width {
     @rows[@row][@column + half] = Spot { text: if half == 0 { text } else { "" }, look: @look }
@@ -169,7 +195,7 @@ pub fn Terminal.expect_to_show(self, frame: Screen, colors: Colors) {
     }
   }
 
-  expect @look == Look {} and @region == (0, @rows.size) and not @will_wrap
+  expect @look == Look {} and @region == (0, @rows.size) and @is_wrapping_on and @is_column_sure()
   expect (@column, @row) == (min(frame.cursor.column, @width - 1), frame.cursor.row)
 }
 
