@@ -3,6 +3,13 @@
 // `height` rows that start at row `from` in the old frame, and at row `to` in the new one.
 pub data Band { from: Size, to: Size, height: Size }
 
+pub fn Band.is_going_up(self) -> Bool { @to < @from }
+
+// Scrolling a band disturbs the rows from `top` up to but not including `bottom`.
+pub fn Band.top(self) -> Size { min(@from, @to) }
+
+pub fn Band.bottom(self) -> Int { max(@from, @to) + @height }
+
 type Pairing = unique_rows | in_turn
 
 // Returns the bands that have moved, from the top down. None overlaps or crosses another.

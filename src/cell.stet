@@ -83,6 +83,11 @@ pub fn Cell.doubt(self, other: Cell) -> u64 {
   (u64(self) ^ u64(other)) | (u64(self) & cluster_tag)
 }
 
+// Leaves out a cluster's index, which has no meaning outside its own row.
+pub fn Cell.without_index(self) -> Cell {
+  if @is_cluster() { Cell(u64(self) & ~code_field) } else { self }
+}
+
 // Takes the bits that `mask` has from `style`, and keeps the rest.
 pub fn Cell.restyled(self, style: StyleBits, mask: StyleBits) -> Cell {
   claim result.has_text_of(self)

@@ -1,6 +1,7 @@
 // Works out what a terminal needs to get from one frame to the next.
 
 import ../cellgrid { Screen }
+import ./bands { Band, find_moved }
 import ./cell { Cell }
 import ./colors { Colors, map_style }
 import ./geometry { Position }
@@ -9,13 +10,23 @@ import ./row { Row, Width, min_width }
 import ./run as runs
 import ./style { Mask, pack, pack_mask }
 
+part scrolling
+
 // Keeps track of what one terminal shows. It has no lines while that isn't known.
 pub type Painter { colors: Colors, width: Width, lines: List<Line>, pen: Pen }
   claim every line in @lines { line.has_width(@width) }
 
 // One row of the terminal. `given` is that of the latest frame, and `wanted` is just what a
-// terminal can show of it. `shown` only differs from `wanted` during a paint.
-type Line { given: Row, wanted: Row, shown: Row, is_changed: Bool }
+// terminal can show of it. `shown` only differs from `wanted` during a paint, and then the line
+// `is_changed`.
+type Line {
+  given: Row,
+  wanted: Row,
+  wanted_digest: u64,
+  shown: Row,
+  shown_digest: u64,
+  is_changed: Bool = false,
+}
 
 spec fn Line.has_width(self, width: Int) -> Bool {
   @given.cells.size == width and @wanted.cells.size == width and @shown.cells.size == width
@@ -32,11 +43,15 @@ pub fn Painter.forget(edit self) { @lines.clear() }
 // be sent the output of every paint, in order.
 pub fn Painter.paint(edit self, frame: Screen, edit out: Text, hide_cursor: Bool = false) {
   if not frame.has_size(@width, @lines.size) { @start_afresh(frame, edit out) }
+  for row, edit line in @lines { line.receive(runs.source_of(frame.row(row)), @colors) }
+
+  // A move changes at least two rows.
+  if @lines.count(line => line.is_changed) >= 2 { scroll(edit @lines, edit @pen, edit out) }
   for row, edit line in @lines {
-    line.receive(runs.source_of(frame.row(row)), @colors)
     if not line.is_changed { continue }
     paint_row(line.shown, line.wanted, row, edit @pen, edit out)
     line.shown.repaint(line.wanted, 0, @width)
+    line.shown_digest = line.wanted_digest
   }
 
   @pen.rest_at(cursor_of(frame), not hide_cursor, edit out)
@@ -52,7 +67,15 @@ fn Painter.start_afresh(edit self, frame: Screen, edit out: Text) {
   @pen.reset(edit out)
   @lines.clear()  // The new lines can then have the old ones' memory.
   blank = Row.new(frame.width)
-  line = Line { given: blank, wanted: blank, shown: blank, is_changed: false }
+  digest = blank.digest()
+  line = Line {
+    given: blank,
+    wanted: blank,
+    wanted_digest: digest,
+    shown: blank,
+    shown_digest: digest,
+  }
+
   (@width, @lines) = (frame.width, List.filled(frame.height, line))
 }
 
@@ -67,6 +90,7 @@ fn Line.receive(edit self, source: Row, colors: Colors) {
   @wanted.repaint(source, 0, source.cells.size)
   @wanted.end_line()
   if colors != :full { recolor(edit @wanted, colors) }
+  @wanted_digest = @wanted.digest()
 }
 
 fn recolor(edit row: Row, colors: Colors) {

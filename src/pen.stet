@@ -1,6 +1,7 @@
 // The commands that go to a terminal. Nothing else in the package writes one.
 
 import unicode
+import ./bands { Band }
 import ./geometry { Position }
 import ./row { Row }
 import ./style { Color, StyleBits, unpack }
@@ -92,6 +93,15 @@ pub fn Pen.erase_rest(edit self, line: Row, row: Size, start: Size, edit out: Te
   @move_along(line, Position { column: start, row }, edit out)
   @set_style(0, edit out)  // Some terminals erase with the current background.
   out.add("{csi}K")
+}
+
+// Moves a band to its new place, and leaves default spaces in the rows that it went through.
+pub fn Pen.scroll(edit self, band: Band, edit out: Text) {
+  @set_visible(false, edit out)
+  @set_style(0, edit out)  // Some terminals fill with the current background.
+  out.add("{csi}{band.top() + 1};{band.bottom()}r")
+  out.add("{csi}{(band.from - band.to).abs()}{if band.is_going_up() { "S" } else { "T" }}{csi}r")
+  @place = none
 }
 
 // Ends a paint.

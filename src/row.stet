@@ -3,6 +3,7 @@
 // Each row has its own table of clusters. So a row can move without renumbering anything, and
 // clearing it frees its clusters, but a tagged word only has a meaning beside its own row.
 
+import fnv
 import masks
 import ./cell { Cell, Kind, are_halves }
 import ./clusters { Clusters }
@@ -534,6 +535,28 @@ pub simd fn Row.next_change(self, before: Row, column: Size) -> (Size, Size)? {
   }
 
   @whole_characters(start, end)
+}
+
+// Rows with the same cells have the same digest, and others seldom do.
+pub simd fn Row.digest(self) -> u64 {
+  var sum: u64 = 0
+  for column, cell in @cells {
+    word = u64(cell.without_index()) +% (u64(column) *% 0x9e37_79b9_7f4a_7c15)
+    mixed = (word ^ (word >> 32)) *% 0xd6e8_feb8_6659_fd93
+    sum +%= mixed ^ (mixed >> 32)
+  }
+
+  if @clusters.count() == 0 { return sum }
+  var at = count_untagged(@cells)
+  while at < @cells.size {
+    invariant at == @cells.size or @cells[at].is_cluster()
+    decreases @cells.size - at
+
+    sum = fnv.hash_64(@cluster_at(at), sum)
+    at += 1 + count_untagged(@cells[at + 1..])
+  }
+
+  sum
 }
 
 inline fn Row.has_same_cell(self, other: Row, column: Size) -> Bool {

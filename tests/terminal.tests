@@ -30,6 +30,7 @@ pub data Terminal {
   region: (Int, Int),
   printed: Text = "",
   erasures: Int = 0,
+  scrolls: Int = 0,
 }
 
 // It starts as another program might have left it: full of red `x`, with inverse on and a scroll
@@ -50,10 +51,10 @@ pub fn Terminal.spoiled(width: Int, height: Int, fill: Fill) -> Terminal {
 
 pub fn Terminal.text(self, row: Int) -> Text { @rows[row].map(spot => spot.text).join("") }
 
-// `printed` and `erasures` then say what this output did. The frame is only asked which characters
-// make one cluster, since terminals disagree on that.
+// `printed`, `erasures` and `scrolls` then say what this output did. The frame is only asked which
+// characters make one cluster, since terminals disagree on that.
 pub fn Terminal.receive(edit self, output: Str, frame: Screen) {
-  (@printed, @erasures) = ("", 0)
+  (@printed, @erasures, @scrolls) = ("", 0, 0)
   var rest = output
   while rest.chars.first() is some(char) {
     if rest.strip_prefix("\u{1b}[") is some(command) {
@@ -95,10 +96,12 @@ fn Terminal.obey(edit self, parameters: Str, command: Str) {
       @erase(@row, @column, @column + first)
     }
     (_, "m") => @set_look(numbers)
-    ("", "r") => {
-      @region = (0, @rows.size)
+    (_, "r") => {
+      expect parameters == "" or 1 <= first < second <= @rows.size
+      @region = (first - 1, numbers.get(1) else @rows.size)
       @move(0, 0)
     }
+    (_, "S" | "T") => @scroll(first, command == "S")
     ("2", "J") => for row in 0..@rows.size { @erase(row, 0, @width) }
     else => panic("the terminal doesn't know {parameters}{command}")
   }
@@ -166,6 +169,15 @@ fn Terminal.erase(edit self, row: Int, start: Int, end: Int) {
   @cut_around(row, start, end)
   for column in start..end { @rows[row][column] = @blank() }
   @erasures += 1
+}
+
+fn Terminal.scroll(edit self, count: Int, is_up: Bool) {
+  (top, bottom) = @region
+  expect not @is_cursor_visible and 0 < count < bottom - top
+  leaving = if is_up { top } else { bottom - count }
+  for row in leaving..leaving + count { @rows[row] = List.filled(@width, @blank()) }
+  @rows[top..bottom].rotate_left(if is_up { count } else { bottom - top - count })
+  @scrolls += 1
 }
 
 fn Terminal.blank(self) -> Spot {
