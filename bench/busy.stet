@@ -1,10 +1,12 @@
 // A busy full-screen program at 200 by 60. Of each 500 frames, half redraw a dashboard, a quarter
 // add log lines and the rest change little or nothing. Then the window is dragged through twenty
-// sizes. The argument is the number of frames.
+// sizes. The first argument is the number of frames.
 //
-// It prints a digest of what it would have painted, and logs the time of each kind of frame.
+// It prints a digest of what it would have painted, and logs the time of each kind of frame. If a
+// second argument names a color setting, such as `full`, the frames go to a painter instead, and it
+// prints how many bytes that sends.
 
-import cellgrid { Color, Mask, Rect, Screen, Style }
+import cellgrid { Color, Colors, Mask, Painter, Rect, Screen, Style }
 import random { Rng }
 
 const ascii_words: List<Text> = [
@@ -187,7 +189,15 @@ fn change_little(edit frame: Screen, number: Int) {
   }
 }
 
-data Terminal { shown: Screen, buffer: Text = "", spans: Int = 0, cells: Int = 0, digest: u64 = 0 }
+data Terminal {
+  shown: Screen,
+  painter: Painter?,
+  buffer: Text = "",
+  spans: Int = 0,
+  cells: Int = 0,
+  bytes: Int = 0,
+  digest: u64 = 0,
+}
 
 fn color_number(color: Color) -> Int {
   match color {
@@ -198,8 +208,14 @@ fn color_number(color: Color) -> Int {
 }
 
 fn Terminal.present(edit self, frame: Screen) {
-  patch = cellgrid.diff(@shown, frame)
   @buffer.clear()
+  if edit @painter is some(painter) {
+    painter.paint(frame, edit @buffer)
+    @bytes += @buffer.size
+    return
+  }
+
+  patch = cellgrid.diff(@shown, frame)
   for run in patch.runs {
     @cells += run.end - run.start
     run.each_span((span, style) => {
@@ -215,7 +231,7 @@ fn Terminal.present(edit self, frame: Screen) {
 }
 
 // Runs some frames of one kind, and adds up what they took.
-data Tally { frames: Int = 0, spans: Int = 0, cells: Int = 0, time: Duration = 0s }
+data Tally { frames: Int = 0, spans: Int = 0, cells: Int = 0, bytes: Int = 0, time: Duration = 0s }
 
 fn Tally.play<E>(
   edit self,
@@ -234,17 +250,27 @@ fn Tally.play<E>(
   @frames += count
   @spans += replace(edit terminal.spans, 0)
   @cells += replace(edit terminal.cells, 0)
+  @bytes += replace(edit terminal.bytes, 0)
 }
 
 fn Tally.report(self, name: Str) {
-  Console.print("{name}: {@cells / @frames} cells in {@spans / @frames} spans a frame")
+  if @bytes > 0 {
+    Console.print("{name}: {@bytes / @frames} bytes a frame")
+  } else {
+    Console.print("{name}: {@cells / @frames} cells in {@spans / @frames} spans a frame")
+  }
+
   Log.line("{name}: {(@time.float_seconds() * 1e6 / F64(@frames)).to_fixed(1)} us a frame")
 }
 
 fn main() {
   frames = Env.args().first()?.to_int() else 50_000
+  painter = Env.args().get(1).map(name => {
+    Painter.new(Colors.from_name("{name}") else panic("that isn't a color setting"))
+  })
+
   var rng = random.new(1), frame = Screen.new(200, 60)
-  var terminal = Terminal { shown: Screen.new(200, 60) }, board = Dashboard.new(edit rng)
+  var terminal = Terminal { shown: Screen.new(200, 60), painter }, board = Dashboard.new(edit rng)
   entries = List.filled_by(256, _ => LogEntry.new(edit rng))
   var dashboard = Tally {}, logs = Tally {}, little = Tally {}, drag = Tally {}
   for round in 0..max(frames / 250, 2) {
@@ -283,5 +309,5 @@ fn main() {
   logs.report("logs")
   little.report("little")
   drag.report("drag")
-  Console.print("digest {terminal.digest.hex(16)}")
+  if terminal.painter is none { Console.print("digest {terminal.digest.hex(16)}") }
 }

@@ -1,6 +1,6 @@
 // Runs the built package at the limits of its format, which the other tests are too slow to reach.
 
-import cellgrid { Rect, Screen, diff }
+import cellgrid { Painter, Rect, Screen, diff }
 
 fn check(holds: Bool, what: Str) {
   if not holds { panic("not true: {what}") }
@@ -47,9 +47,54 @@ fn slide_an_enormous_pane() {
   check(screen.row(0).text() == " bc ", "the line in sight is clipped at both edges")
 }
 
+// Paints two frames, and returns what the second one sent and how long both took.
+fn paint_both(first: Screen, second: Screen) -> (Text, Duration) {
+  var painter = Painter.new(), out = ""
+  start = Clock.monotonic()
+  painter.paint(first, edit out)
+  out.clear()
+  painter.paint(second, edit out)
+  (out, Clock.monotonic() - start)
+}
+
+fn tall_frame(width: Int, text_of: fn(Int) -> Text) -> Screen {
+  var frame = Screen.new(width, 100_000)
+  frame.write(List.filled_by(frame.height, text_of).join("\n"))
+  frame
+}
+
+fn scroll_many_rows_that_are_alike() {
+  first = tall_frame(2, row => if row == 50_000 { "zz" } else { ["ab", "cd"][row % 2] })
+  var second = copy first
+  second.scroll(1)
+  (sent, time) = paint_both(first, second)
+  check(sent.size < 100, "the rows are scrolled")
+  check(time < 1s, "both paints take under a second")
+}
+
+// Together the bands go through more than a billion rows.
+fn scroll_many_bands_a_long_way() {
+  first = tall_frame(24, row => "{row} ".repeat(4))
+  second = tall_frame(24, row => if row < 25_000 { "{50_000 + 2 * row} ".repeat(4) } else { "" })
+  (sent, time) = paint_both(first, second)
+  check(sent.count("S") == 25_000, "each band is scrolled")
+  check(time < 5s, "the time doesn't depend on how far they go")
+}
+
+fn paint_the_widest_rows_of_clusters() {
+  var first = Screen.new(1 << 20, 2)
+  first.write("a\u{301}b".repeat(1 << 19) + "👍🏽".repeat(1 << 19))
+  var second = copy first
+  second.scroll(1)
+  check(paint_both(first, second).0.size < 100, "the widest row is scrolled")
+}
+
 fn main() {
   overwrite_the_widest_row_with_clusters()
   turn_a_tall_screen_into_a_wide_one()
   write_enormous_clusters()
   slide_an_enormous_pane()
+  scroll_many_rows_that_are_alike()
+  scroll_many_bands_a_long_way()
+  paint_the_widest_rows_of_clusters()
 }
