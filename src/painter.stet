@@ -12,15 +12,16 @@ import ./style { Mask, pack, pack_mask }
 
 part scrolling
 
-// Keeps track of what one terminal shows. It has no lines while that isn't known.
-pub type Painter { colors: Colors, width: Width, lines: List<Line>, pen: Pen }
+// Keeps track of what one terminal shows. `given` has the rows of the latest frame. There are none,
+// and no lines, while nothing is known of the terminal.
+pub type Painter { colors: Colors, width: Width, given: List<Row>, lines: List<Line>, pen: Pen }
+  claim @given.size == @lines.size
+  claim every row in @given { row.cells.size == @width }
   claim every line in @lines { line.has_width(@width) }
 
-// One row of the terminal. `given` is that of the latest frame, and `wanted` is just what a
-// terminal can show of it. `shown` only differs from `wanted` during a paint, and then the line
-// `is_changed`.
+// One row of the terminal. `wanted` is just what a terminal can show of the frame's row. `shown`
+// only differs from that during a paint, and then the line `is_changed`.
 type Line {
-  given: Row,
   wanted: Row,
   wanted_digest: u64,
   shown: Row,
@@ -29,32 +30,83 @@ type Line {
 }
 
 spec fn Line.has_width(self, width: Int) -> Bool {
-  @given.cells.size == width and @wanted.cells.size == width and @shown.cells.size == width
+  @wanted.cells.size == width and @shown.cells.size == width
 }
 
 pub fn Painter.new(colors: Colors = :full) -> Painter {
-  Painter { colors, width: min_width, lines: [], pen: Pen.new() }
+  Painter { colors, width: min_width, given: [], lines: [], pen: Pen.new() }
 }
 
 // Makes the next paint assume nothing about the terminal. Call it when something else wrote there.
-pub fn Painter.forget(edit self) { @lines.clear() }
+pub fn Painter.forget(edit self) {
+  @given.clear()
+  @lines.clear()
+}
 
 // Appends what makes the terminal show `frame`. The terminal has to have the frame's size, and to
 // be sent the output of every paint, in order.
 pub fn Painter.paint(edit self, frame: Screen, edit out: Text, hide_cursor: Bool = false) {
+  claim never panics
+  claim terminates
+  claim @has_painted(frame, hide_cursor)
+  claim if (old self).has_painted(frame, hide_cursor) {
+    out == old out and Painter.send_changes never called
+  }
+
+  if not @is_up_to_date(frame, hide_cursor) { @send_changes(frame, hide_cursor, edit out) }
+}
+
+// The latest paint was of a frame with the same cells, and left the cursor as this one would.
+spec fn Painter.has_painted(self, frame: Screen, hide_cursor: Bool) -> Bool {
+  frame.has_size(@width, @given.size)
+    and @pen.place == cursor_of(frame)
+    and @pen.is_visible != hide_cursor
+    and every row in 0..@given.size { are_same(@given[row], row_of(frame, row)) }
+}
+
+spec fn are_same(a: Row, b: Row) -> Bool {
+  every column in 0..b.cells.size { a.agrees_at(b, column) }
+}
+
+fn row_of(frame: Screen, row: Size) -> read Row {
+  require row < frame.height
+  claim result.cells.size == frame.width
+
+  runs.source_of(frame.row(row))
+}
+
+fn Painter.is_up_to_date(self, frame: Screen, hide_cursor: Bool) -> Bool {
+  claim never allocates
+  claim result == @has_painted(frame, hide_cursor)
+
+  if not frame.has_size(@width, @lines.size) { return false }
+  if @pen.place != cursor_of(frame) or @pen.is_visible == hide_cursor { return false }
+  for row, given in @given {
+    if row_of(frame, row).next_change(given, 0) is not none { return false }
+  }
+
+  true
+}
+
+fn Painter.send_changes(edit self, frame: Screen, hide_cursor: Bool, edit out: Text) {
+  claim @has_painted(frame, hide_cursor)
+
   if not frame.has_size(@width, @lines.size) { @start_afresh(frame, edit out) }
-  for row, edit line in @lines { line.receive(runs.source_of(frame.row(row)), @colors) }
+  @receive(frame)
 
   // A move changes at least two rows.
-  if @lines.count(line => line.is_changed) >= 2 { scroll(edit @lines, edit @pen, edit out) }
+  if @lines.count(line => line.is_changed) >= 2 { @scroll(edit out) }
+  @paint_lines(edit out)
+  @pen.rest_at(cursor_of(frame), not hide_cursor, edit out)
+}
+
+fn Painter.paint_lines(edit self, edit out: Text) {
   for row, edit line in @lines {
     if not line.is_changed { continue }
     paint_row(line.shown, line.wanted, row, edit @pen, edit out)
     line.shown.repaint(line.wanted, 0, @width)
-    line.shown_digest = line.wanted_digest
+    (line.shown_digest, line.is_changed) = (line.wanted_digest, false)
   }
-
-  @pen.rest_at(cursor_of(frame), not hide_cursor, edit out)
 }
 
 fn cursor_of(frame: Screen) -> Position {
@@ -65,28 +117,35 @@ fn Painter.start_afresh(edit self, frame: Screen, edit out: Text) {
   claim frame.has_size(@width, @lines.size)
 
   @pen.reset(edit out)
-  @lines.clear()  // The new lines can then have the old ones' memory.
+  @forget()  // The new rows can then have the old ones' memory.
   blank = Row.new(frame.width)
   digest = blank.digest()
-  line = Line {
-    given: blank,
-    wanted: blank,
-    wanted_digest: digest,
-    shown: blank,
-    shown_digest: digest,
-  }
+  line = Line { wanted: blank, wanted_digest: digest, shown: blank, shown_digest: digest }
 
-  (@width, @lines) = (frame.width, List.filled(frame.height, line))
+  @width = frame.width
+  (@given, @lines) = (List.filled(frame.height, blank), List.filled(frame.height, line))
 }
 
-fn Line.receive(edit self, source: Row, colors: Colors) {
-  spec width = source.cells.size
-  proved require @has_width(width)
-  claim @has_width(width)
+fn Painter.receive(edit self, frame: Screen) {
+  require frame.has_size(@width, @lines.size)
+  claim frame.has_size(@width, @lines.size)
+  claim every row in 0..@given.size { are_same(@given[row], row_of(frame, row)) }
 
-  @is_changed = source.next_change(@given, 0) is not none
-  if not @is_changed { return }
-  @given.repaint(source, 0, source.cells.size)
+  for row in 0..frame.height {
+    invariant every done in 0..row { are_same(@given[done], row_of(frame, done)) }
+
+    source = row_of(frame, row)
+    if source.next_change(@given[row], 0) is none { continue }
+    @given[row].repaint(source, 0, @width)
+    @lines[row].want(source, @colors)
+  }
+}
+
+fn Line.want(edit self, source: Row, colors: Colors) {
+  proved require @has_width(source.cells.size)
+  claim @has_width(source.cells.size)
+
+  @is_changed = true
   @wanted.repaint(source, 0, source.cells.size)
   @wanted.end_line()
   if colors != :full { recolor(edit @wanted, colors) }

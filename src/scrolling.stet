@@ -8,28 +8,36 @@ part of painter
 const scroll_cost = 12
 const move_cost = 8
 
-fn scroll(edit lines: [Line], edit pen: Pen, edit out: Text) {
-  bands = find_moved(lines.map(line => line.shown_digest), lines.map(line => line.wanted_digest))
+fn Painter.scroll(edit self, edit out: Text) {
+  bands = find_moved(@lines.map(line => line.shown_digest), @lines.map(line => line.wanted_digest))
   var start = 0
   for at, band in bands {
+    invariant start <= at
+
     if bands.get(at + 1) is some(next) and next.top() < band.bottom() { continue }
-    scroll_together(bands[start..at + 1], edit lines, edit pen, edit out)
+    @scroll_together(bands[start..at + 1], edit out)
     start = at + 1
   }
 }
 
+spec fn are_moves(bands: [Band], height: Int) -> Bool {
+  bands.size > 0 and every band in bands { band.is_move_within(height) }
+}
+
 // Each of these bands scrolls through some of the next one's rows, so they all move the same way,
 // and one may fill the rows that another opens.
-fn scroll_together(bands: [Band], edit lines: [Line], edit pen: Pen, edit out: Text) {
-  opened = opened_rows(bands)
-  if not saves_bytes(bands, opened, lines) { return }
+fn Painter.scroll_together(edit self, bands: [Band], edit out: Text) {
+  proved require are_moves(bands, @lines.size)
+
+  opened = opened_rows(bands, @lines.size)
+  if not saves_bytes(bands, opened, @lines) { return }
 
   // The band in front goes first, and so does the row in front, so that none is run over.
   for band in if bands[0].is_going_up() { copy bands } else { bands.reversed() } {
-    pen.scroll(band, edit out)
+    @pen.scroll(band, edit out)
     for step in 0..band.height {
       offset = if band.is_going_up() { step } else { band.height - 1 - step }
-      lines.edit_two(band.from + offset, band.to + offset, (from, to) => {
+      @lines.edit_two(band.from + offset, band.to + offset, (from, to) => {
         swap(edit from.shown, edit to.shown)
         to.is_changed = true
       })
@@ -37,13 +45,16 @@ fn scroll_together(bands: [Band], edit lines: [Line], edit pen: Pen, edit out: T
   }
 
   for row in opened {
-    lines[row].shown.clear(0)
-    lines[row].is_changed = true
+    @lines[row].shown.clear(0)
+    @lines[row].is_changed = true
   }
 }
 
 // Returns the rows that scrolling the bands leaves blank.
-fn opened_rows(bands: [Band]) -> List<Size> {
+fn opened_rows(bands: [Band], height: Size) -> List<Size> {
+  proved require are_moves(bands, height)
+  claim every row in result { row < height }
+
   var rows = List<Size>(), start = bands[0].top()
   for band in bands {
     for row in start..band.to { rows.push(row) }
@@ -55,25 +66,24 @@ fn opened_rows(bands: [Band]) -> List<Size> {
 }
 
 fn saves_bytes(bands: [Band], opened: [Size], lines: [Line]) -> Bool {
-  var saved = 0
-  for band in bands {
-    saved += lines[band.to..band.to + band.height].sum(line => line.cost_in_place()) - scroll_cost
+  proved require are_moves(bands, lines.size) and every row in opened { row < lines.size }
+
+  var in_place: i128 = 0, scrolled = i128(scroll_cost * bands.size)
+  for row in bands[0].top()..bands[bands.size - 1].bottom() {
+    in_place += lines[row].cost_in_place()
   }
 
-  for row in opened {
-    saved += lines[row].cost_in_place() - lines[row].cost_from_blank()
-  }
-
-  saved > 0
+  for row in opened { scrolled += lines[row].cost_from_blank() }
+  scrolled < in_place
 }
 
-simd fn Line.cost_in_place(self) -> Int {
+simd fn Line.cost_in_place(self) -> Size {
   if @shown_digest == @wanted_digest { return 0 }
   end = start_of_blanks(@wanted)
   move_cost + printing_cost(end, column => @shown.cells[column] != @wanted.cells[column])
 }
 
-simd fn Line.cost_from_blank(self) -> Int {
+simd fn Line.cost_from_blank(self) -> Size {
   end = start_of_blanks(@wanted)
   if end == 0 { return 0 }
   move_cost + printing_cost(end, column => @wanted.cells[column] != Cell.blank(0))
