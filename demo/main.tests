@@ -1,10 +1,11 @@
 import system { FakeLog, FakeStdout }
 
-test "the demo repaints what changed, and wraps before a wide character" {
+test "the demo paints what changed, scrolls, and wraps before a wide character" {
   var stdout = FakeStdout.new()
-  code = with Console = edit stdout, Log = FakeLog.new() { main() }
+  code = with Stdout, Console = edit stdout, Log = FakeLog.new() { main() }
   expect code == 0
-  printed = stdout.out.utf8_lossy()
-  expect printed.contains("\u{1b}[0;2m (sold out)\u{1b}[0m   \u{1b}[0m│ 12..23\n")
-  expect printed.contains("\u{1b}[0;38;5;208;48;2;41;74;140m味噌ラ\u{1b}[0m \u{1b}[0m│ 0..13\n")
+  printed = stdout.out.utf8_lossy().replace("\u{1b}", "^")
+  expect printed.contains("^[4;13H^[0;2m (sold out)^[0m")
+  expect printed.contains("^[2;4r^[1S^[r^[4;1HMango lassi")
+  expect printed.contains("^[0;38;5;208;48;2;41;74;140m味噌ラ^[3;1Hーメン")
 }
