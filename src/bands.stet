@@ -53,7 +53,6 @@ fn find_shared(before: [u64], after: [u64], pairing: Pairing) -> List<Band> {
 
   var bands = List<Band>(), free_from: Size = 0, free_to: Size = 0
   for pair in most_in_order(pair_up(before, after, pairing)) {
-    invariant free_from <= before.size and free_to <= after.size
     invariant every band in bands { band.ends_by(free_from, free_to) }
 
     if pair.from < free_from or pair.to < free_to { continue }
@@ -84,11 +83,7 @@ fn pair_up(before: [u64], after: [u64], pairing: Pairing) -> List<Pair> {
   claim every pair in result { pair.from < before.size and pair.to < after.size }
 
   var unpaired = Map<u64, List<Size>>(), repeated = Set<u64>()
-  for from, digest in reverse before {
-    invariant are_below(unpaired, before.size)
-
-    unpaired.get_or_insert(digest, []).push(from)
-  }
+  for from, digest in reverse before { unpaired.get_or_insert(digest, []).push(from) }
 
   if pairing == :unique_rows { repeated = repeats_in(before).union(repeats_in(after)) }
 

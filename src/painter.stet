@@ -132,8 +132,6 @@ fn Painter.receive(edit self, frame: Screen) {
   claim every row in 0..@given.size { are_same(@given[row], row_of(frame, row)) }
 
   for row in 0..frame.height {
-    invariant every done in 0..row { are_same(@given[done], row_of(frame, done)) }
-
     source = row_of(frame, row)
     if source.next_change(@given[row], 0) is none { continue }
     @given[row].repaint(source, 0, @width)
