@@ -39,7 +39,7 @@ fn Painter.scroll_together(edit self, bands: [Band], edit out: Text) {
       offset = if band.is_going_up() { step } else { band.height - 1 - step }
       @lines.edit_two(band.from + offset, band.to + offset, (from, to) => {
         swap(edit from.shown, edit to.shown)
-        to.is_changed = true
+        to.is_changed = true  // Equal digests don't prove that the row is now right.
       })
     }
   }

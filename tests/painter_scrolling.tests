@@ -58,6 +58,12 @@ test "a log is scrolled however far it moves" {
   }
 }
 
+test "a band of one row is scrolled" {
+  var session = showing(drawn(log_lines(0, 2)))
+  session.paint(drawn(log_lines(1, 3)))
+  expect session.terminal.printed == log_line(2)
+}
+
 test "bands are scrolled where one goes through the rows of another" {
   whole = log_lines(0, 20)
   cut = log_lines(0, 3) + log_lines(6, 8) + log_lines(10, 20) + log_lines(100, 105)
