@@ -1,7 +1,7 @@
 # Notes
 
 ## Open questions
-None.
+- Is it right that a title's unsafe characters aren't sent as given? The ticket says to send the title in UTF-8, but a file's name or a subject could then end the command with an escape or a bell and start its own, against rule 7. So a title loses just the characters that a screen never holds, as the last rules below say. Its tabs and line ends become U+FFFD too, where you might prefer spaces.
 
 ## Rules that must always hold
 1. I never see half of a double-width character. One that doesn't fit moves to the next row.
@@ -10,12 +10,13 @@ None.
 4. Comparing frames allocates nothing for rows that didn't change.
 5. Resizing never loses, reorders or restyles my text while the screen has room for it. It never drops my text to keep blank rows that come after all of it, apart from the cursor's own row.
 6. A cell is eight bytes, and gives back the character, colors and styles that I put in it.
-7. No text that I write can send commands to the terminal.
+7. No text that I write, or give as a title, can send commands to the terminal.
 8. If I paint each span of each run, I've painted every cell that changed, with its own text and style. The text of a row or a span takes just its columns, with no exception.
 9. A valid call never panics or hangs.
 10. A pane shows the same text in the same places wherever I put it, apart from what the screen's edge cuts off.
 11. After each paint, the terminal shows exactly my frame: every cell's text, styles and colors, as my color setting maps them, and the cursor. That's so whether it erases and scrolls with the current background or the default one.
-12. Painting the same frame again, with the cursor as before, sends nothing and allocates nothing.
+12. Painting the same frame again, with the cursor and the title as before, sends nothing and allocates nothing.
+13. The next paint sends my title once, and no later paint sends it until it changes or I tell the painter to forget.
 
 ## Other rules
 - Widths are those of Stet's `unicode.display_width`. Characters of ambiguous width take one column.
@@ -44,3 +45,7 @@ None.
 - A band of whole rows that has moved is scrolled, and so is each of several that don't overlap, within the limits that README.md gives. A paint takes time roughly in proportion to the frame's cells.
 - The cursor is hidden while cells are painted or scrolled, but not just to move it. A paint leaves the default style, no scroll region, and the cursor at the frame's, or on the last column if the frame's is past that. It's then visible, unless I ask that paint to leave it hidden.
 - In full color an RGB color is sent as its `rgb24`. In 256 colors it's the nearest to that of xterm's entries 16 to 255, by the sum of squared differences, and the lowest on a tie. Both keep an indexed color. With no colors, every color is the default. All three send the eight styles.
+- A title comes first in a paint's output, and the rest is what it would have been with no title. A painter that was never given one sends none, and an empty one is sent like any other.
+- Only the latest title counts, and it isn't sent if it would send the same bytes as the last one did. It's sent again after `forget`, but not for a change in the frame's size.
+- A title takes no cells, is never cut, and is the same in all three color settings.
+- In a title, each control character is sent as U+FFFD, even a tab or a line end. So are the line and paragraph separators, and U+10FE80 to U+10FEFF. A direction mark is left out. Every other character is sent as given, even an invisible one.
