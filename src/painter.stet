@@ -5,16 +5,25 @@ import ./bands { Band, find_moved }
 import ./cell { Cell }
 import ./colors { Colors, map_style }
 import ./geometry { Position }
-import ./pen { Pen }
+import ./pen { Pen, add_title }
 import ./row { Row, Width, min_width }
 import ./run as runs
 import ./style { Mask, pack, pack_mask }
+import ./title { Title }
 
 part scrolling
 
 // Keeps track of what one terminal shows. `given` has the rows of the latest frame. There are none,
 // and no lines, while nothing is known of the terminal.
-pub type Painter { colors: Colors, width: Width, given: List<Row>, lines: List<Line>, pen: Pen }
+pub type Painter {
+  colors: Colors,
+  width: Width,
+  given: List<Row>,
+  lines: List<Line>,
+  pen: Pen,
+  title: Title? = none,
+  sent_title: Title? = none,
+}
   claim @given.size == @lines.size
   claim every row in @given { row.cells.size == @width }
   claim every line in @lines { line.has_width(@width) }
@@ -39,8 +48,21 @@ pub fn Painter.new(colors: Colors = :full) -> Painter {
 
 // Makes the next paint assume nothing about the terminal. Call it when something else wrote there.
 pub fn Painter.forget(edit self) {
+  @forget_cells()
+  @sent_title = none
+}
+
+fn Painter.forget_cells(edit self) {
   @given.clear()
   @lines.clear()
+}
+
+// Has the next paint set the window's title, unless this is the one that was last sent. Characters
+// that could command the terminal are replaced or left out.
+pub fn Painter.set_title(edit self, title: Str) {
+  var latest = @title.take() else Title.new()
+  latest.set(title)
+  @title = latest
 }
 
 // Appends what makes the terminal show `frame`. The terminal has to have the frame's size, and to
@@ -53,7 +75,15 @@ pub fn Painter.paint(edit self, frame: Screen, edit out: Text, hide_cursor: Bool
     out == old out and Painter.send_changes never called
   }
 
+  if @is_title_due() { @send_title(edit out) }
   if not @is_up_to_date(frame, hide_cursor) { @send_changes(frame, hide_cursor, edit out) }
+}
+
+fn Painter.is_title_due(self) -> Bool { @title != @sent_title }
+
+fn Painter.send_title(edit self, edit out: Text) {
+  if @title is some(title) { add_title(title, edit out) }
+  @sent_title = @title
 }
 
 // The latest paint was of a frame with the same cells, and left the cursor as this one would.
@@ -117,7 +147,7 @@ fn Painter.start_afresh(edit self, frame: Screen, edit out: Text) {
   claim frame.has_size(@width, @lines.size)
 
   @pen.reset(edit out)
-  @forget()  // The new rows can then have the old ones' memory.
+  @forget_cells()  // The new rows can then have the old ones' memory.
   blank = Row.new(frame.width)
   digest = blank.digest()
   line = Line { wanted: blank, wanted_digest: digest, shown: blank, shown_digest: digest }

@@ -5,6 +5,7 @@ import ./bands { Band }
 import ./geometry { Position }
 import ./row { Row }
 import ./style { Color, StyleBits, unpack }
+import ./title { Title }
 
 // The terminal's cursor and current style, as the commands so far have left them. `place` is none
 // where terminals differ, or where it isn't known.
@@ -20,6 +21,9 @@ pub fn Pen.reset(edit self, edit out: Text) {
   out.add("{csi}?25l{csi}0m{csi}r{csi}2J")
   self = Pen { place: none, is_visible: false, style: 0 }
 }
+
+// Sets the window's title, which changes neither the cursor nor the style.
+pub fn add_title(title: Title, edit out: Text) { out.add("\u{1b}]2;{title.text}\u{1b}\\") }
 
 // Prints some whole characters of the screen's row `row`.
 pub fn Pen.print(edit self, line: Row, row: Size, start: Size, end: Size, edit out: Text) {

@@ -160,7 +160,7 @@ const soft_hyphen = 0xad
 fn is_flag_letter(code: Int) -> Bool { code is 0x1f1e6..=0x1f1ff }
 
 // Stands in for a character that could take over a terminal, such as an escape.
-const replacement = '\u{fffd}'
+pub const replacement = '\u{fffd}'
 
 fn control_piece(byte: u8) -> Piece {
   match byte {

@@ -28,6 +28,7 @@ pub data Terminal {
   is_cursor_visible: Bool = true,
   look: Look = Look {},
   region: (Int, Int),
+  title: Text? = none,
   printed: Text = "",
   erasures: Int = 0,
   scrolls: Int = 0,
@@ -61,6 +62,11 @@ pub fn Terminal.receive(edit self, output: Str, frame: Screen) {
       size = command.skip(0, parameter_bytes)
       @obey(command[..size], command[size..size + 1])
       rest = command[size + 1..]
+    } else if rest.strip_prefix("\u{1b}]2;") is some(command) {
+      (title, after) = command.cut_text("\u{1b}\\")
+      expect not title.chars.any(inside => inside.is_unsafe_to_print())
+      @title = title
+      rest = after else panic("the title has no end")
     } else if frame.character_at(@column, @row) is some(character)
         and character.text.char_count() > 1
         and rest.starts_with(character.text) {

@@ -1,0 +1,21 @@
+// A window's title, as it's sent. It often comes from outside, as a file's name or a subject does.
+
+import unicode
+import ./pieces { replacement }
+
+pub type Title { pub readonly text: Text }
+
+pub fn Title.new() -> Title { Title { text: "" } }
+
+// A control character could end the title's command and start another. So unsafe characters are
+// replaced or left out, as they are on a screen. This reuses the old title's memory.
+pub fn Title.set(edit self, given: Str) {
+  @text.clear()
+  for char in given.chars {
+    if not char.is_unsafe_to_print() {
+      @text.push_char(char)
+    } else if not unicode.is_default_ignorable(char) {
+      @text.push_char(replacement)
+    }
+  }
+}
