@@ -21,6 +21,7 @@ fn highlight(edit frame: Screen, row: Int, background: Color) {
 
 fn main() {
   var frame = Screen.new(26, 4), display = Display { painter: Painter.new() }
+  display.painter.set_title("Today's menu")
   frame.write("Today's menu\n", Style { bold: true, underline: true })
   frame.write("Pho\u{31b}\u{309} bo\u{300} 🇻🇳\nRamen ")
   frame.write("味噌ラーメン\n", Style { foreground: :indexed(208) })
