@@ -24,6 +24,7 @@ pub type Painter {
   title: Title? = none,
   sent_title: Title? = none,
 }
+  claim @title is not none or @sent_title is none
   claim @given.size == @lines.size
   claim every row in @given { row.cells.size == @width }
   claim every line in @lines { line.has_width(@width) }
@@ -48,6 +49,8 @@ pub fn Painter.new(colors: Colors = :full) -> Painter {
 
 // Makes the next paint assume nothing about the terminal. Call it when something else wrote there.
 pub fn Painter.forget(edit self) {
+  claim @title == old @title and @is_title_due() == (@title is not none)
+
   @forget_cells()
   @sent_title = none
 }
@@ -60,6 +63,13 @@ fn Painter.forget_cells(edit self) {
 // Has the next paint set the window's title, unless this is the one that was last sent. Characters
 // that could command the terminal are replaced or left out.
 pub fn Painter.set_title(edit self, title: Str) {
+  claim never panics
+  claim terminates
+  claim @title is not none and @sent_title == old @sent_title
+  claim if not title.chars.any(char => char.is_unsafe_to_print()) {
+    @title is some(latest) and latest.text == title
+  }
+
   var latest = @title.take() else Title.new()
   latest.set(title)
   @title = latest
@@ -71,15 +81,25 @@ pub fn Painter.paint(edit self, frame: Screen, edit out: Text, hide_cursor: Bool
   claim never panics
   claim terminates
   claim @has_painted(frame, hide_cursor)
-  claim if (old self).has_painted(frame, hide_cursor) {
-    out == old out and Painter.send_changes never called
+  claim if (old self).has_painted(frame, hide_cursor) { Painter.send_changes never called }
+  claim if (old self).has_painted(frame, hide_cursor) and old @title == old @sent_title {
+    out == old out and Painter.send_title never called
   }
+
+  // A title is sent once, before any cells, if it isn't the one that was last sent.
+  claim @title == old @title and @sent_title == @title
+  claim add_title.calls.size == if old @title == old @sent_title { 0 } else { 1 }
+  claim before add_title(title, _) { old @title == title and Painter.send_changes never called }
 
   if @is_title_due() { @send_title(edit out) }
   if not @is_up_to_date(frame, hide_cursor) { @send_changes(frame, hide_cursor, edit out) }
 }
 
-fn Painter.is_title_due(self) -> Bool { @title != @sent_title }
+fn Painter.is_title_due(self) -> Bool {
+  claim never allocates
+
+  @title != @sent_title
+}
 
 fn Painter.send_title(edit self, edit out: Text) {
   if @title is some(title) { add_title(title, edit out) }

@@ -23,7 +23,11 @@ pub fn Pen.reset(edit self, edit out: Text) {
 }
 
 // Sets the window's title, which changes neither the cursor nor the style.
-pub fn add_title(title: Title, edit out: Text) { out.add("\u{1b}]2;{title.text}\u{1b}\\") }
+pub fn add_title(title: Title, edit out: Text) {
+  claim out.bytes == old out.bytes + [0x1b, 0x5d, 0x32, 0x3b] + title.text.bytes + [0x1b, 0x5c]
+
+  out.add("\u{1b}]2;{title.text}\u{1b}\\")
+}
 
 // Prints some whole characters of the screen's row `row`.
 pub fn Pen.print(edit self, line: Row, row: Size, start: Size, end: Size, edit out: Text) {
