@@ -89,6 +89,17 @@ fn paint_the_widest_rows_of_clusters() {
   check(paint_both(first, second).0.size < 100, "the widest row is scrolled")
 }
 
+fn send_an_enormous_title() {
+  frame = Screen.new(2, 1)
+  var painter = Painter.new(), out = ""
+  painter.paint(frame, edit out)
+  out.clear()
+  painter.set_title("a日\u{1b}\u{202e}".repeat(5_000_000))
+  for _ in 0..2 { painter.paint(frame, edit out) }
+  sent = "a日\u{fffd}".repeat(5_000_000)
+  check(out == "\u{1b}]2;{sent}\u{1b}\\", "the title is sent once, whole and safe")
+}
+
 fn main() {
   overwrite_the_widest_row_with_clusters()
   turn_a_tall_screen_into_a_wide_one()
@@ -97,4 +108,5 @@ fn main() {
   scroll_many_rows_that_are_alike()
   scroll_many_bands_a_long_way()
   paint_the_widest_rows_of_clusters()
+  send_an_enormous_title()
 }
