@@ -5,7 +5,7 @@ import ./bands { Band, find_moved }
 import ./cell { Cell }
 import ./colors { Colors, map_style }
 import ./geometry { Position }
-import ./pen { Pen, add_title }
+import ./pen { Pen, add_title, title_command }
 import ./row { Row, Width, min_width }
 import ./run as runs
 import ./style { Mask, pack, pack_mask }
@@ -90,6 +90,9 @@ pub fn Painter.paint(edit self, frame: Screen, edit out: Text, hide_cursor: Bool
   claim @title == old @title and @sent_title == @title
   claim add_title.calls.size == if old @title == old @sent_title { 0 } else { 1 }
   claim before add_title(title, _) { old @title == title and Painter.send_changes never called }
+  claim if (old self).has_painted(frame, hide_cursor) and old @title != old @sent_title {
+    @title is some(title) and out.bytes == old out.bytes + title_command(title)
+  }
 
   if @is_title_due() { @send_title(edit out) }
   if not @is_up_to_date(frame, hide_cursor) { @send_changes(frame, hide_cursor, edit out) }

@@ -24,9 +24,13 @@ pub fn Pen.reset(edit self, edit out: Text) {
 
 // Sets the window's title, which changes neither the cursor nor the style.
 pub fn add_title(title: Title, edit out: Text) {
-  claim out.bytes == old out.bytes + [0x1b, 0x5d, 0x32, 0x3b] + title.text.bytes + [0x1b, 0x5c]
+  claim out.bytes == old out.bytes + title_command(title)
 
   out.add("\u{1b}]2;{title.text}\u{1b}\\")
+}
+
+pub spec fn title_command(title: Title) -> [u8] {
+  [0x1b, 0x5d, 0x32, 0x3b] + title.text.bytes + [0x1b, 0x5c]
 }
 
 // Prints some whole characters of the screen's row `row`.
