@@ -1,7 +1,7 @@
 # Notes
 
 ## Open questions
-- Is it right that a title's unsafe characters aren't sent as given? The ticket says to send the title in UTF-8, but a file's name or a subject could then end the command with an escape or a bell and start its own, against rule 7. So a title loses just the characters that a screen never holds, as the last rules below say. Its tabs and line ends become U+FFFD too, where you might prefer spaces.
+None.
 
 ## Rules that must always hold
 1. I never see half of a double-width character. One that doesn't fit moves to the next row.
@@ -38,7 +38,10 @@
 - A row whose only change is whether it wraps reports its last character as a run. So does one whose last cell changes between a skipped cell and a space.
 - A cursor that has moved makes no run, but `apply` moves it.
 - A painter only appends to my buffer, and never changes my frame.
-- The first paint assumes nothing about the terminal's contents, style, cursor or scroll region. Nor does one after the frame's size changes, or after `forget`.
+- The first paint assumes nothing about the terminal's contents, style, cursor or scroll region. Nor does one whose frame has another size than the last one painted, or one after `forget`.
+- A painter can't see a window that shrank and grew back, so I call `forget` whenever the terminal is resized.
+- `forget` leaves the terminal's other modes, such as its character set and insert mode, for me to reset.
+- In tmux, a joiner that ends a cell can take a character from another cell, as in Sinhala. That's a known limit of rule 11.
 - Other paints send what changed, and may print a few unchanged cells where that's shorter than moving past them. A change that the terminal can't show sends nothing: whether a row wraps, or a color that my setting maps to the same one.
 - The default spaces that end a row are erased, and not printed, however few they are. Spaces count as default if my color setting makes them so.
 - After a cell with more than one code point, the cursor is placed outright before anything more is printed or erased. A double-width cluster's two cells are erased before it's printed, and wrapping is off while a cluster is printed whose pieces wouldn't fit the row one by one.

@@ -47,7 +47,8 @@ pub fn Painter.new(colors: Colors = :full) -> Painter {
   Painter { colors, width: min_width, given: [], lines: [], pen: Pen.new() }
 }
 
-// Makes the next paint assume nothing about the terminal. Call it when something else wrote there.
+// Makes the next paint reset the terminal's contents, style, cursor and scroll region. Call it
+// whenever the terminal is resized, or something else wrote there.
 pub fn Painter.forget(edit self) {
   claim @title == old @title and @is_title_due() == (@title is not none)
 
