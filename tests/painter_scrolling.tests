@@ -83,6 +83,21 @@ test "rows of clusters are known again in a frame that was drawn another way" {
   expect session.terminal.scrolls == 1 and session.terminal.printed == lines[4]
 }
 
+fn accented_page(first: Int) -> Screen {
+  letters = "abcdefghijklmnopqrstuvwxyzABCDEFGHIJKLMNOPQRSTUVWXYZ".char_list()
+  drawn(letters[first..first + 24].map(letter => "{letter}\u{301}".repeat(80)), 80)
+}
+
+test "accented text is scrolled after a page down, just as it is without one" {
+  var paged = showing(accented_page(0))
+  paged.paint(accented_page(24))
+  sent = paged.paint(accented_page(27))
+  expect paged.terminal.scrolls == 1 and sent.contains("\u{1b}[3S") and sent.size <= 3000
+
+  var direct = showing(accented_page(24))
+  expect direct.paint(accented_page(27)) == sent
+}
+
 test "with no colors, rows that moved are scrolled even if their colors changed" {
   var session = showing(drawn(log_lines(0, 5)), :no_color)
   session.paint(drawn(log_lines(1, 6), style: on_blue))
