@@ -150,3 +150,57 @@ test "the terminal shows the frame, however its rows are moved about" (colors: C
     }
   }
 }
+
+const page_width = 40
+
+// A line is the text of each of its cells. One kind is quicker to paint on a blank row than over
+// any other, and the rest are full.
+fn cells_of_line(kind: Int) -> List<Text> {
+  if kind == 0 { return ["|"] + List.filled(page_width - 2, " ") + ["|"] }
+  letter = ["a", "e\u{301}", "e\u{300}", "o\u{308}", "o\u{301}"][kind % 5]
+  List.filled(page_width - 1, letter) + ["{kind}"]
+}
+
+fn plain_page(kinds: [Int]) -> Screen {
+  drawn(kinds.map(kind => cells_of_line(kind).join("")), page_width)
+}
+
+// Shows the same as `plain_page`. But it's drawn over other text, in any order, and any of its rows
+// may wrap.
+fn redrawn_page(kinds: [Int], edit rng: random.Rng) -> Screen {
+  var frame = Screen.new(page_width, kinds.size)
+  for row in 0..kinds.size {
+    if row > 0 and rng.below(2) == 0 { frame.write("\n") }
+    frame.write(cells_of_line(rng.below(10)).join(""))
+  }
+
+  frame.move_to(0, 0)
+  for row, kind in kinds {
+    cells = cells_of_line(kind)
+    var columns = List.filled_by(page_width, column => column)
+    if rng.below(2) == 0 { rng.shuffle(edit columns) }
+    for column in columns {
+      _ = frame.write_in(Rect { column, row, width: 1, height: 1 }, cells[column])
+    }
+  }
+
+  frame
+}
+
+test "what's sent depends on what two frames show, and on nothing before them" (seed: u32) {
+  set_time_limit(120s)
+  var rng = random.new(seed)
+  for _ in 0..10 {
+    (height, kind_count) = (2 + rng.below(5), [2, 4, 10][rng.below(3)])
+    kinds = List.filled_by(height + 2, _ => rng.below(kind_count))
+    (first, second) = (kinds[rng.below(3)..][..height], kinds[rng.below(3)..][..height])
+    var fresh = Session.new(plain_page(first), :default_background), used = copy fresh
+    fresh.send(plain_page(first))
+    for _ in 0..rng.below(3) {
+      used.send(redrawn_page(List.filled_by(height, _ => rng.below(10)), edit rng))
+    }
+
+    used.send(redrawn_page(first, edit rng))
+    expect used.paint(redrawn_page(second, edit rng)) == fresh.paint(plain_page(second))
+  }
+}
