@@ -17,6 +17,7 @@ None.
 11. After each paint, the terminal shows exactly my frame: every cell's text, styles and colors, as my color setting maps them, and the cursor. That's so whether it erases and scrolls with the current background or the default one.
 12. Painting the same frame again, with the cursor and the title as before, sends nothing and allocates nothing.
 13. The next paint sends my title once, and no later paint sends it until it changes or I tell the painter to forget.
+14. Whether a band is scrolled depends on what the two frames show, and not on what was drawn or painted before them.
 
 ## Other rules
 - Widths are those of Stet's `unicode.display_width`. Characters of ambiguous width take one column.

@@ -148,8 +148,8 @@ fn Painter.send_changes(edit self, frame: Screen, hide_cursor: Bool, edit out: T
   if not frame.has_size(@width, @lines.size) { @start_afresh(frame, edit out) }
   @receive(frame)
 
-  // A move changes at least two rows.
-  if @lines.count(line => line.is_changed) >= 2 { @scroll(edit out) }
+  // A move changes how at least two rows look.
+  if @lines.count(line => line.shown_digest != line.wanted_digest) >= 2 { @scroll(edit out) }
   @paint_lines(edit out)
   @pen.rest_at(cursor_of(frame), not hide_cursor, edit out)
 }

@@ -559,7 +559,20 @@ pub simd fn Row.digest(self) -> u64 {
   sum
 }
 
-inline fn Row.has_same_cell(self, other: Row, column: Size) -> Bool {
+// Each row numbers its clusters in its own way. So two rows' words only say which cells are the
+// same if no column has a cluster in both.
+pub simd fn Row.can_compare_words(self, other: Row) -> Bool {
+  require other.cells.size == @cells.size
+  claim if result {
+    every i in 0..@cells.size { @matches_at(other, i) == (@cells[i] == other.cells[i]) }
+  }
+
+  @clusters.count() == 0
+    or count_until(@cells, other.cells, (x, y) => x.is_cluster() & y.is_cluster()) == @cells.size
+}
+
+pub inline fn Row.has_same_cell(self, other: Row, column: Size) -> Bool {
+  require column < @cells.size, column < other.cells.size
   claim result == other.matches_at(self, column)
 
   (mine, theirs) = (@cells[column], other.cells[column])

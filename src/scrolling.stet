@@ -80,7 +80,12 @@ fn saves_bytes(bands: [Band], opened: [Size], lines: [Line]) -> Bool {
 simd fn Line.cost_in_place(self) -> Size {
   if @shown_digest == @wanted_digest { return 0 }
   end = start_of_blanks(@wanted)
-  move_cost + printing_cost(end, column => @shown.cells[column] != @wanted.cells[column])
+  move_cost
+    + if @wanted.can_compare_words(@shown) {
+      printing_cost(end, column => @wanted.cells[column] != @shown.cells[column])
+    } else {
+      printing_cost(end, column => not @wanted.has_same_cell(@shown, column))
+    }
 }
 
 simd fn Line.cost_from_blank(self) -> Size {

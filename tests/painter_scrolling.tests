@@ -204,3 +204,11 @@ test "what's sent depends on what two frames show, and on nothing before them" (
     expect used.paint(redrawn_page(second, edit rng)) == fresh.paint(plain_page(second))
   }
 }
+
+test "a row that only starts to wrap doesn't make another one scroll" {
+  var plain = showing(plain_page([6, 5, 0])), wrapped = copy plain
+  var frame = plain_page([6, 5, 0])
+  frame.write((cells_of_line(6) + cells_of_line(0)).join(""))
+  frame.move_to(0, 0)
+  expect wrapped.paint(frame) == plain.paint(plain_page([6, 0, 0]))
+}
