@@ -1,4 +1,4 @@
-import cellgrid { Screen, diff }
+import cellgrid { Painter, Rect, Screen, diff }
 import tasks
 
 // A task that may use no memory is only stopped after some 32 KB. With this many rows, even a byte
@@ -30,4 +30,56 @@ test "a patch between equal frames holds no memory" {
   kept =
     tasks.isolated(limits: limits, () => List.filled_by(patch_count, _ => diff(before, after)).size)
   expect kept == patch_count
+}
+
+type Place = Int where 0 <= it < 3
+
+// Each is done in the last row.
+type Change = write_long(Place) | write_short(Place) | erase(Place) | clear | scroll
+type Round = List<Change> where it.size <= 5
+
+// A wide row has room for many clusters, and a tall screen has many rows for them to pass through.
+table Shape | width: Int | height: Int {
+  wide      | 400        | 2
+  tall      | 3          | 300
+}
+
+fn make(change: Change, long: Str, edit frame: Screen) {
+  cell = Rect { column: 0, row: frame.height - 1, width: 1, height: 1 }
+  match change {
+    :write_long(column) => _ = frame.write_in(Rect { ..cell, column }, long)
+    :write_short(column) => _ = frame.write_in(Rect { ..cell, column }, "o\u{308}")
+    :erase(column) => frame.erase(Rect { ..cell, column })
+    :clear => frame.clear()
+    :scroll => {
+      frame.erase(Rect { ..cell, width: frame.width })
+      frame.scroll(1)
+    }
+  }
+}
+
+test "memory follows the text that the rows hold, however often it changes" (
+  round: Round,
+  shape: Shape,
+) {
+  set_time_limit(120s)
+  long = "e" + "\u{301}".repeat(2000)
+
+  // The last row holds at most three long clusters. It has five copies, each allowed four times
+  // that, and the rest is for the cells and the output.
+  limits = tasks.Limits { memory: 5 * 4 * 3 * long.size + 500_000 }
+  tasks.isolated(limits: limits, () => {
+    var frame = Screen.new(shape.width, shape.height), patched = copy frame
+    var painter = Painter.new(), out = ""
+    for _ in 0..300 {
+      for change in round {
+        make(change, long, edit frame)
+        patched.apply(diff(patched, frame))
+        out.clear()
+        painter.paint(frame, edit out)
+      }
+    }
+
+    expect patched == frame
+  })
 }
