@@ -18,6 +18,7 @@ None.
 12. Painting the same frame again, with the cursor and the title as before, sends nothing and allocates nothing.
 13. The next paint sends my title once, and no later paint sends it until it changes or I tell the painter to forget.
 14. Whether a band is scrolled depends on what the two frames show, and not on what was drawn or painted before them.
+15. Memory follows the text that my rows hold, and not how often I've overwritten or painted it. A screen or a painter keeps no more than a few times the most text that each of its rows has held at once, and a cluster is kept whole however long it is.
 
 ## Other rules
 - Widths are those of Stet's `unicode.display_width`. Characters of ambiguous width take one column.

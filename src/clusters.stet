@@ -3,7 +3,8 @@
 
 import ./safety { is_safe_text }
 
-pub type Clusters { buffer: Text = "", ends: List<Size> = [] }
+// `settled_size` is how large the buffer was when its entries were last known to be all in use.
+pub type Clusters { buffer: Text = "", ends: List<Size> = [], settled_size: Size = 0 }
   claim (@ends.last() else 0) == @buffer.size
   claim every i in 0..@ends.size {
     @ends[i] <= @buffer.size and (i == 0 or @ends[i - 1] <= @ends[i])
@@ -35,9 +36,23 @@ pub fn Clusters.at(self, index: Size) -> Str {
   @buffer[start..@ends[index]]
 }
 
-pub fn Clusters.clear(edit self) {
-  @buffer.clear()
+// Records that every entry is in use.
+pub fn Clusters.settle(edit self) {
+  claim @count() == old @count() and @extends(old self)
+
+  @settled_size = @buffer.size
+}
+
+// Whether the text has more than doubled since then, not counting `spare` bytes.
+pub fn Clusters.has_doubled(self, spare: Size) -> Bool { @buffer.size > 2 * @settled_size + spare }
+
+// Keeps the buffer for the next entries, unless it holds more than `spare` bytes.
+pub fn Clusters.clear(edit self, spare: Size) {
+  claim @count() == 0
+
+  if @buffer.size > spare { @buffer = "" } else { @buffer.clear() }
   @ends.clear()
+  @settled_size = 0
 }
 
 pub spec fn Clusters.entry(self, index: Int) -> [u8] {

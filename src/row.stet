@@ -412,7 +412,7 @@ pub fn Row.clear(edit self, style: StyleBits) {
 
   @cells.fill(Cell.blank(style))
   @wraps = false
-  @clusters.clear()
+  @clusters.clear(@spare_bytes())
 }
 
 pub fn Row.erase(edit self, start: Size, end: Size, style: StyleBits) {
@@ -465,8 +465,13 @@ pub fn Row.copy_from(edit self, column: Size, source: Row, start: Size, end: Siz
   }
 
   count = end - start
-  @make_room_for_clusters(count)
-  @cut_around(column, column + count)
+  if count == @cells.size {
+    @clusters.clear(@spare_bytes())
+  } else {
+    @make_room_for_clusters(count)
+    @cut_around(column, column + count)
+  }
+
   @cells[column..column + count].copy_from(source.cells[start..end])
   if source.clusters.count() > 0 {
     move_clusters(edit @cells[column..column + count], source.clusters, edit @clusters)
@@ -644,8 +649,13 @@ fn Row.cut_at(edit self, column: Size) {
   @cells[column] = blank
 }
 
+// How much text the table may keep however little is in use. Ordinary clusters stay within this, so
+// redrawing them reuses the buffer.
+fn Row.spare_bytes(self) -> Size { 16 * @cells.size }
+
 // Overwriting a cell leaves its cluster in the table, so that writes don't have to look at what
-// they replace. Those are dropped here, once the table would have two entries for each column.
+// they replace. Those are dropped here, once the table would have two entries for each column, or
+// its text has doubled since they last were.
 fn Row.make_room_for_clusters(edit self, count: Size) {
   proved require count <= @cells.size
   claim @clusters.count() + count <= 2 * @cells.size
@@ -653,9 +663,11 @@ fn Row.make_room_for_clusters(edit self, count: Size) {
   claim @wraps == old @wraps
   claim every i in 0..@cells.size { @matches_at(old self, i) }
 
-  if @clusters.count() + count <= 2 * @cells.size { return }
+  has_room = @clusters.count() + count <= 2 * @cells.size
+  if has_room and not @clusters.has_doubled(@spare_bytes()) { return }
   var in_use = Clusters.new()
   move_clusters(edit @cells, @clusters, edit in_use)
+  in_use.settle()
   @clusters = in_use
 }
 

@@ -14,9 +14,8 @@ fn paint_it_in_each_row(cluster: Str) {
     draw(edit frame, 0, n % 60, cluster)
     out.clear()
     painter.paint(frame, edit out)
+    if n == 0 and not out.contains(cluster) { panic("the cluster isn't painted whole") }
   }
-
-  if not out.contains(cluster) { panic("the cluster isn't painted whole") }
 }
 
 fn patch_it_into_each_row(cluster: Str) {
