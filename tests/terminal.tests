@@ -1,7 +1,7 @@
 // A strict terminal for the painter to write to. It behaves as xterm does, takes only the commands
 // that README.md lists, and fails the test at anything that terminals differ on.
 
-import cellgrid { Color, Colors, Screen, Style }
+import cellgrid { Character, Color, Colors, Screen, Style }
 import unicode
 
 pub type Ink = default | indexed(Int) | rgb(Int, Int, Int)
@@ -20,6 +20,7 @@ pub data Terminal {
   rows: List<List<Spot>>,
   fill: Fill,
   joins_clusters: Bool = true,  // Otherwise each character takes its own width, as in xterm.
+  erases_halves: Bool = false,  // Erasing half of a wide character leaves the other, as in tmux.
   column: Int = 0,
   row: Int = 0,
   will_wrap: Bool = false,
@@ -142,15 +143,14 @@ fn Terminal.set_look(edit self, numbers: [Int]) {
 }
 
 fn Terminal.print_cluster(edit self, text: Str, width: Int) {
-  if @joins_clusters {
-    @print(text, width)
-  } else {
-    for char in text.chars {
-      if unicode.char_width(char) > 0 { @print("{char}", unicode.char_width(char)) }
-    }
-  }
-
+  for (piece, columns) in @pieces(text, width) { @print(piece, columns) }
   @is_after_cluster = true
+}
+
+// Returns what it draws for one of a frame's characters, and how wide each part is.
+fn Terminal.pieces(self, text: Str, width: Int) -> List<(Text, Int)> {
+  if @joins_clusters { return [(copy text, width)] }
+  text.chars.map(char => ("{char}", unicode.char_width(char))).filter(piece => piece.1 > 0)
 }
 
 fn Terminal.print(edit self, text: Str, width: Int) {
@@ -172,7 +172,7 @@ fn Terminal.print(edit self, text: Str, width: Int) {
 
 fn Terminal.erase(edit self, row: Int, start: Int, end: Int) {
   expect not @is_cursor_visible
-  @cut_around(row, start, end)
+  if not @erases_halves { @cut_around(row, start, end) }
   for column in start..end { @rows[row][column] = @blank() }
   @erasures += 1
 }
@@ -194,6 +194,9 @@ fn Terminal.blank(self) -> Spot {
 // Terminals differ in what they leave of a wide character that's half overwritten.
 fn Terminal.cut_around(edit self, row: Int, start: Int, end: Int) {
   for column in [start, end] {
+    // Where a first half was erased, the second does no harm until it's printed on. It then spoils
+    // whatever is before it.
+    if column == end and @rows[row][end - 1].text == " " { continue }
     if column < @width and @rows[row][column].text == "" {
       @rows[row][column - 1].text = "half"
       @rows[row][column].text = "half"
@@ -204,17 +207,35 @@ fn Terminal.cut_around(edit self, row: Int, start: Int, end: Int) {
 // Checks all that a paint has to leave behind it, apart from whether the cursor is visible.
 pub fn Terminal.expect_to_show(self, frame: Screen, colors: Colors) {
   expect frame.has_size(@width, @rows.size)
-  for row, spots in @rows {
-    for column, spot in spots {
+  for row in 0..@rows.size {
+    for column in 0..@width {
       character = frame.character_at(column, row) else panic("the sizes are the same")
-      text = if character.column == column { character.text } else { "" }
-      look = look_of(character.style, colors)
-      expect (column, row, spot) == (column, row, Spot { text, look })
+      if character.column == column { @expect_character(character, row, colors) }
     }
   }
 
   expect @look == Look {} and @region == (0, @rows.size) and @is_wrapping_on and @is_column_sure()
   expect (@column, @row) == (min(frame.cursor.column, @width - 1), frame.cursor.row)
+}
+
+// A character's cells hold all that this terminal draws for it, and then spaces.
+fn Terminal.expect_character(self, character: Character, row: Int, colors: Colors) {
+  look = look_of(character.style, colors)
+  var drawn = List<Spot>()
+  for (text, width) in @pieces(character.text, character.width) {
+    drawn.push(Spot { text, look })
+    if width == 2 { drawn.push(Spot { text: "", look }) }
+  }
+
+  for half in 0..character.width {
+    column = character.column + half
+    spot = @rows[row][column]
+    if half >= drawn.size {
+      expect (column, row, spot.text) == (column, row, " ")
+    } else {
+      expect (column, row, spot) == (column, row, drawn[half])
+    }
+  }
 }
 
 fn look_of(style: Style, colors: Colors) -> Look {
