@@ -46,8 +46,7 @@ pub fn Pen.print(edit self, line: Row, row: Size, start: Size, end: Size, edit o
     @move_along(line, Position { column: at, row }, edit out)
     @set_style(first.style_bits(), edit out)
     if first.is_cluster() {
-      at = print_cluster(line, at, edit out)
-      @place = none
+      at = @print_cluster(line, row, at, edit out)
     } else {
       next = end_of_span(line, at, end)
       line.add_text(at, next, edit out)
@@ -72,13 +71,19 @@ fn end_of_span(line: Row, start: Size, end: Size) -> Size {
 }
 
 // Returns the column after it. A terminal may give a cluster more columns than we do, or fewer.
-fn print_cluster(line: Row, column: Size, edit out: Text) -> Size {
+fn Pen.print_cluster(edit self, line: Row, row: Size, column: Size, edit out: Text) -> Size {
   require column < line.cells.size, line.cells[column].is_cluster()
 
   end = line.whole_characters(column, column + 1).1
+  @place = none
 
-  // One that it draws narrow would leave an old character in its second column.
-  if end - column == 2 { out.add("{csi}2X") }
+  // One that it draws narrow would leave an old character in its second column. Spaces clear that
+  // better than erasing does, after which tmux keeps the other half of a wide character.
+  if end - column == 2 {
+    out.add("  ")
+    @move_to(Position { column, row }, edit out)
+    @place = none
+  }
 
   // One that it draws piece by piece could wrap, and scroll the whole screen.
   could_wrap = not fits_in_pieces(line.cluster_at(column), line.cells.size - column)

@@ -98,10 +98,6 @@ fn Terminal.obey(edit self, parameters: Str, command: Str) {
       expect @is_column_sure()
       @erase(@row, @column, @width)
     }
-    (_, "X") => {
-      expect @is_column_sure()
-      @erase(@row, @column, @column + first)
-    }
     (_, "m") => @set_look(numbers)
     (_, "r") => {
       expect parameters == "" or 1 <= first < second <= @rows.size
