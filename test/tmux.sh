@@ -53,3 +53,6 @@ for cluster in 🇯🇵 कि น้ำ; do
   expect_to_show "${cluster}日本" " 日本" "${cluster}日本"
 done
 expect_to_show 🇫🇷é a日 🇫🇷é
+
+expect_to_show "☰  Menu 2" abcdefghi "☰ Menu 1" "☰ Menu 2"
+expect_to_show "   Menu 2" abcdefghi "🫩 Menu 1" "🫩 Menu 2"

@@ -58,3 +58,14 @@ test "a flag or a syllable shows whole over half of a wide character" {
   (session.terminal.joins_clusters, session.terminal.erases_halves) = (false, true)
   for text in [before, after] { session.paint(written(8, 1, text)) }
 }
+
+test "a symbol that's drawn narrow, or not at all, leaves the rest of its row in place" {
+  (symbol, columns, expected) = each(('☰', 1, "☰  Menu 2   "), ('\u{1fae9}', 0, "   Menu 2   "))
+  var session = Session.new(Screen.new(12, 1), each(Fill.all))
+  session.terminal.own_widths[symbol] = columns
+  for text in ["abcdefghi", "{symbol} Menu 1", "{symbol} Menu 2"] {
+    session.send(written(12, 1, text))
+  }
+
+  expect session.terminal.text(0) == expected
+}

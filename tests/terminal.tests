@@ -21,6 +21,7 @@ pub data Terminal {
   fill: Fill,
   joins_clusters: Bool = true,  // Otherwise each character takes its own width, as in xterm.
   erases_halves: Bool = false,  // Erasing half of a wide character leaves the other, as in tmux.
+  own_widths: Map<Char, Int> = Map(),  // Where it disagrees with Unicode. It ignores one of 0.
   column: Int = 0,
   row: Int = 0,
   will_wrap: Bool = false,
@@ -74,8 +75,8 @@ pub fn Terminal.receive(edit self, output: Str, frame: Screen) {
       @print_cluster(character.text, character.width)
       rest = rest[character.text.size..]
     } else {
-      expect not char.is_unsafe_to_print()
-      @print("{char}", unicode.char_width(char))
+      expect not char.is_unsafe_to_print() and unicode.char_width(char) > 0
+      for (piece, columns) in @pieces("{char}", unicode.char_width(char)) { @print(piece, columns) }
       rest = rest[char.utf8_size()..]
     }
   }
@@ -145,8 +146,10 @@ fn Terminal.print_cluster(edit self, text: Str, width: Int) {
 
 // Returns what it draws for one of a frame's characters, and how wide each part is.
 fn Terminal.pieces(self, text: Str, width: Int) -> List<(Text, Int)> {
-  if @joins_clusters { return [(copy text, width)] }
-  text.chars.map(char => ("{char}", unicode.char_width(char))).filter(piece => piece.1 > 0)
+  if @joins_clusters and text.char_count() > 1 { return [(copy text, width)] }
+  text.chars
+    .map(char => ("{char}", @own_widths.get(char) else unicode.char_width(char)))
+    .filter(piece => piece.1 > 0)
 }
 
 fn Terminal.print(edit self, text: Str, width: Int) {
