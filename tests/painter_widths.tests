@@ -1,26 +1,16 @@
 // Paints on terminals that don't draw each character as the frame has it.
 
-import cellgrid { Rect, Screen, Style }
+import cellgrid { Painter, Rect, Screen, Style }
 import random
+import unicode
 import ./helpers { written }
 import ./session { Session }
 import ./terminal { Fill }
 
-const samples: List<Text> = [
-  "a",
-  "bcd",
-  " ",
-  "   ",
-  "é",
-  "─",
-  "日",
-  "本語",
-  "e\u{301}",
-  "🇯🇵",
-  "कि",
-  "น้ำ",
-  "❤\u{fe0f}",
-]
+const letters: List<Text> = ["a", "bcd", " ", "   ", "é", "─", "日", "本語"]
+const clusters: List<Text> = ["e\u{301}", "🇯🇵", "कि", "น้ำ", "❤\u{fe0f}"]
+const symbols = "☰🚀\u{1fae9}"
+const samples: List<Text> = letters + clusters + symbols.chars.map(symbol => "{symbol}")
 
 const styles = [Style {}, Style {}, Style { background: :indexed(4), underline: true }]
 
@@ -43,6 +33,7 @@ test "each cell shows the frame, however a terminal draws and whatever was there
   var session = Session.new(frame, Fill.all[rng.below(2)])
   session.terminal.joins_clusters = rng.below(4) == 0
   session.terminal.erases_halves = rng.below(2) == 0
+  for symbol in symbols.chars { session.terminal.own_widths[symbol] = rng.below(3) }
   for _ in 0..30 {
     for _ in 0..=rng.below(3) { change(edit frame, edit rng) }
     session.paint(frame)
@@ -68,4 +59,38 @@ test "a symbol that's drawn narrow, or not at all, leaves the rest of its row in
   }
 
   expect session.terminal.text(0) == expected
+}
+
+fn wide_characters(property: Str) -> List<Char> {
+  var found = List<Char>()
+  for range in (unicode.property_ranges(property) else panic("no such property")).chunks(2) {
+    for code in range[0]..=range[1] {
+      if Char.of(u32(code)) is some(char) and unicode.char_width(char) == 2 { found.push(char) }
+    }
+  }
+
+  found
+}
+
+// The pictographs include the code points that are set aside for future emoji.
+test "any double-width emoji or symbol may be drawn narrow, or not at all" {
+  set_time_limit(120s)
+  var session = Session.new(Screen.new(5, 1), :default_background)
+  columns = each(0, 1)
+  for symbol in wide_characters(each("Emoji", "Extended_Pictographic", "Symbol", "Other_Number")) {
+    session.terminal.own_widths[symbol] = columns
+    for text in ["vwxyz", "a{symbol}bz"] { session.paint(written(5, 1, text)) }
+  }
+}
+
+test "double-width letters, digits and punctuation are sent as plainly as ASCII" {
+  set_time_limit(120s)
+  wide = ["Letter", "Decimal_Number", "Letter_Number", "Punctuation", "Space_Separator"].flat_map(
+    wide_characters
+  ).filter(char => char is not '〰' | '〽' and unicode.grapheme_count("{char}{char}") == 2)
+  text = "a─{Text.from_chars(wide)}"
+  frame = written(2 * wide.size + 3, 1, text)
+  var painter = Painter.new(), out = ""
+  painter.paint(frame, edit out, hide_cursor: true)
+  expect out == "\u{1b}[?25l\u{1b}[0m\u{1b}[r\u{1b}[2J\u{1b}[1;1H{text}"
 }
