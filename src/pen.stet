@@ -42,11 +42,10 @@ pub fn Pen.print(edit self, line: Row, row: Size, start: Size, end: Size, edit o
   while at < end {
     decreases end - at
 
-    first = line.cells[at]
     @move_along(line, Position { column: at, row }, edit out)
-    @set_style(first.style_bits(), edit out)
-    if first.is_cluster() {
-      at = @print_cluster(line, row, at, edit out)
+    @set_style(line.cells[at].style_bits(), edit out)
+    if has_unsure_width(line, at) {
+      at = @print_unsure(line, row, at, edit out)
     } else {
       next = end_of_span(line, at, end)
       line.add_text(at, next, edit out)
@@ -58,26 +57,45 @@ pub fn Pen.print(edit self, line: Row, row: Size, start: Size, end: Size, edit o
   }
 }
 
-// Returns where another style or a cluster starts, or `end` if that comes first.
+// Whether a terminal may give the character more columns than we do, or fewer.
+inline fn has_unsure_width(line: Row, column: Size) -> Bool {
+  require column < line.cells.size
+
+  cell = line.cells[column]
+  if cell.is_cluster() { return true }
+  cell.kind() == :wide
+    and is_symbol(Char.of(u32(cell.code())) else panic("an untagged cell is made from a Char"))
+}
+
+// An unassigned character may be a future emoji. Two emoji count as punctuation to Unicode.
+fn is_symbol(char: Char) -> Bool {
+  match unicode.category(char) {
+    :other_symbol | :math_symbol | :currency_symbol | :modifier_symbol => true
+    :other_number | :unassigned => true
+    else => char is '〰' | '〽'
+  }
+}
+
+// Returns where another style or a character of unsure width starts, or `end` if that comes first.
 fn end_of_span(line: Row, start: Size, end: Size) -> Size {
   require start < end <= line.cells.size
 
   style = line.cells[start].style_bits()
   for at in start + 1..end {
-    if line.cells[at].is_cluster() or line.cells[at].style_bits() != style { return at }
+    if has_unsure_width(line, at) or line.cells[at].style_bits() != style { return at }
   }
 
   end
 }
 
-// Returns the column after it. A terminal may give a cluster more columns than we do, or fewer.
-fn Pen.print_cluster(edit self, line: Row, row: Size, column: Size, edit out: Text) -> Size {
-  require column < line.cells.size, line.cells[column].is_cluster()
+// Prints a character of unsure width, and returns the column after it.
+fn Pen.print_unsure(edit self, line: Row, row: Size, column: Size, edit out: Text) -> Size {
+  require column < line.cells.size
 
   end = line.whole_characters(column, column + 1).1
   @place = none
 
-  // One that it draws narrow would leave an old character in its second column. Spaces clear that
+  // One that's drawn narrow would leave an old character in its second column. Spaces clear that
   // better than erasing does, after which tmux keeps the other half of a wide character.
   if end - column == 2 {
     out.add("  ")
@@ -85,8 +103,9 @@ fn Pen.print_cluster(edit self, line: Row, row: Size, column: Size, edit out: Te
     @place = none
   }
 
-  // One that it draws piece by piece could wrap, and scroll the whole screen.
-  could_wrap = not fits_in_pieces(line.cluster_at(column), line.cells.size - column)
+  // One that's drawn piece by piece could wrap, and scroll the whole screen.
+  could_wrap = line.cells[column].is_cluster()
+    and not fits_in_pieces(line.cluster_at(column), line.cells.size - column)
   if could_wrap { out.add("{csi}?7l") }
   line.add_text(column, end, edit out)
   if could_wrap { out.add("{csi}?7h") }
