@@ -56,3 +56,8 @@ expect_to_show 🇫🇷é a日 🇫🇷é
 
 expect_to_show "☰  Menu 2" abcdefghi "☰ Menu 1" "☰ Menu 2"
 expect_to_show "   Menu 2" abcdefghi "🫩 Menu 1" "🫩 Menu 2"
+
+expect_to_show "👍 cd" "ab cd" "👍🏽 cd"
+expect_to_show "ab cd" "ab cd" "👍🏽 cd" "ab cd"
+expect_to_show "ok" ok 👍🏽 ok
+expect_to_show "☝  x" ok ☝🏽 "☝🏽 x"

@@ -94,3 +94,27 @@ test "double-width letters, digits and punctuation are sent as plainly as ASCII"
   painter.paint(frame, edit out, hide_cursor: true)
   expect out == "\u{1b}[?25l\u{1b}[0m\u{1b}[r\u{1b}[2J\u{1b}[1;1H{text}"
 }
+
+fn drawing_in_pieces(width: Int) -> Session {
+  var session = Session.new(Screen.new(width, 1), each(Fill.all))
+  session.terminal.joins_clusters = false
+  session
+}
+
+test "a skin tone that's drawn by itself doesn't stay on its neighbors" {
+  rest = each(" cd   ", "      ")
+  var session = drawing_in_pieces(8)
+  for (text, shown) in [("ab", "ab"), ("👍🏽", "👍"), ("ab", "ab")] {
+    frame = written(8, 1, text + rest)
+    session.send(frame)
+    expect session.terminal.text(0) == shown + rest
+    expect session.send(frame) == ""
+  }
+}
+
+test "a family that's drawn one by one doesn't stay on the flag beside it" {
+  var session = drawing_in_pieces(12)
+  for text in ["ab", "👨\u{200d}👩\u{200d}👧"] { session.send(written(12, 1, "{text}🇯🇵 cd ef")) }
+  expect session.terminal.rows[0][..4].map(spot => spot.text) == ["👨", "", "🇯", "🇵"]
+  expect session.terminal.text(0) == "👨🇯🇵 cd ef  "
+}
