@@ -9,8 +9,9 @@ import ./terminal { Fill }
 
 const letters: List<Text> = ["a", "bcd", " ", "   ", "é", "─", "日", "本語"]
 const clusters: List<Text> = ["e\u{301}", "🇯🇵", "कि", "น้ำ", "❤\u{fe0f}"]
-const symbols = "☰🚀\u{1fae9}"
-const samples: List<Text> = letters + clusters + symbols.chars.map(symbol => "{symbol}")
+const oversized: List<Text> = ["👍🏽", "☝🏽", "👨\u{200d}👩\u{200d}👧", "👩\u{200d}❤\u{fe0f}"]
+const symbols = "☰👍\u{1fae9}"
+const samples: List<Text> = letters + clusters + oversized + symbols.chars.map(symbol => "{symbol}")
 
 const styles = [Style {}, Style {}, Style { background: :indexed(4), underline: true }]
 

@@ -217,7 +217,8 @@ pub fn Terminal.expect_to_show(self, frame: Screen, colors: Colors) {
   expect (@column, @row) == (min(frame.cursor.column, @width - 1), frame.cursor.row)
 }
 
-// A character's cells hold all that this terminal draws for it, and then spaces.
+// A character's cells hold all that this terminal draws for it, and then spaces. If that's too
+// wide for them, they hold its first piece.
 fn Terminal.expect_character(self, character: Character, row: Int, colors: Colors) {
   look = look_of(character.style, colors)
   var drawn = List<Spot>()
@@ -231,6 +232,10 @@ fn Terminal.expect_character(self, character: Character, row: Int, colors: Color
     spot = @rows[row][column]
     if half >= drawn.size {
       expect (column, row, spot.text) == (column, row, " ")
+    } else if half > 0 and drawn.size > character.width and drawn[half].text != "" {
+      // The second piece may have been cut off, and mustn't reach into the next cell.
+      is_narrow_piece = character.text.contains(spot.text) and unicode.display_width(spot.text) == 1
+      expect spot.text == " " or spot.text == "half" or is_narrow_piece
     } else {
       expect (column, row, spot) == (column, row, drawn[half])
     }
