@@ -223,14 +223,23 @@ fn recolor(edit row: Row, colors: Colors) {
 fn paint_row(before: Row, after: Row, row: Size, edit pen: Pen, edit out: Text) {
   require before.cells.size == after.cells.size
 
-  blank_from = start_of_blanks(after)
-  var column = 0
-  while after.next_change(before, column) is some((start, end)) {
+  var blank_from = start_of_blanks(after), column = 0, covered = 0
+  loop {
     decreases after.cells.size - column
 
-    if start < blank_from { pen.print(after, row, start, min(end, blank_from), edit out) }
-    if end > blank_from { return pen.erase_rest(after, row, blank_from, edit out) }
-    column = end
+    // What a cluster's pieces may have covered is printed again, whether or not it changed.
+    (start, end) = if covered > column {
+      after.whole_characters(column, covered)
+    } else {
+      after.next_change(before, column) else return
+    }
+
+    if start >= blank_from { return pen.erase_rest(after, row, blank_from, edit out) }
+    column = min(end, blank_from)
+    covered = pen.print(after, row, start, column, edit out)
+
+    // That includes spaces, since tmux would erase just half of a piece that reaches into one.
+    blank_from = max(blank_from, covered)
   }
 }
 

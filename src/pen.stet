@@ -33,19 +33,23 @@ pub spec fn title_command(title: Title) -> [u8] {
   [0x1b, 0x5d, 0x32, 0x3b] + title.text.bytes + [0x1b, 0x5c]
 }
 
-// Prints some whole characters of the screen's row `row`.
-pub fn Pen.print(edit self, line: Row, row: Size, start: Size, end: Size, edit out: Text) {
+// Prints some whole characters of the screen's row `row`. Returns the column up to which they may
+// have covered it, which is past `end` if a cluster's pieces would be.
+pub fn Pen.print(edit self, line: Row, row: Size, start: Size, end: Size, edit out: Text) -> Size {
   require start < end <= line.cells.size
+  claim result <= line.cells.size
 
   @set_visible(false, edit out)
-  var at = start
+  var at = start, covered = end
   while at < end {
     decreases end - at
 
     @move_along(line, Position { column: at, row }, edit out)
     @set_style(line.cells[at].style_bits(), edit out)
     if has_unsure_width(line, at) {
-      at = @print_unsure(line, row, at, edit out)
+      next = line.whole_characters(at, at + 1).1
+      covered = max(covered, @print_unsure(line, row, at, next, edit out))
+      at = next
     } else {
       next = end_of_span(line, at, end)
       line.add_text(at, next, edit out)
@@ -55,6 +59,8 @@ pub fn Pen.print(edit self, line: Row, row: Size, start: Size, end: Size, edit o
       @place = if at < line.cells.size { Position { column: at, row } } else { none }
     }
   }
+
+  covered
 }
 
 // Whether a terminal may give the character more columns than we do, or fewer.
@@ -88,37 +94,48 @@ fn end_of_span(line: Row, start: Size, end: Size) -> Size {
   end
 }
 
-// Prints a character of unsure width, and returns the column after it.
-fn Pen.print_unsure(edit self, line: Row, row: Size, column: Size, edit out: Text) -> Size {
-  require column < line.cells.size
-
-  end = line.whole_characters(column, column + 1).1
-  @place = none
+// Prints one character of unsure width. Returns the column up to which it may have covered the row.
+fn Pen.print_unsure(
+  edit self,
+  line: Row,
+  row: Size,
+  start: Size,
+  end: Size,
+  edit out: Text,
+) -> Size {
+  require start < end <= line.cells.size
+  claim result <= line.cells.size
 
   // One that's drawn narrow would leave an old character in its second column. Spaces clear that
   // better than erasing does, after which tmux keeps the other half of a wide character.
-  if end - column == 2 {
+  if end - start == 2 {
     out.add("  ")
-    @move_to(Position { column, row }, edit out)
     @place = none
+    @move_to(Position { column: start, row }, edit out)
   }
 
   // One that's drawn piece by piece could wrap, and scroll the whole screen.
-  could_wrap = line.cells[column].is_cluster()
-    and not fits_in_pieces(line.cluster_at(column), line.cells.size - column)
-  if could_wrap { out.add("{csi}?7l") }
-  line.add_text(column, end, edit out)
-  if could_wrap { out.add("{csi}?7h") }
-  end
+  pieces_end: Size? = if line.cells[start].is_cluster() { end_of_pieces(line, start) } else { end }
+  if pieces_end is none { out.add("{csi}?7l") }
+  line.add_text(start, end, edit out)
+  if pieces_end is none { out.add("{csi}?7h") }
+  @place = none
+  pieces_end else line.cells.size
 }
 
-fn fits_in_pieces(cluster: Str, columns: Size) -> Bool {
-  var room = columns
-  for char in cluster.chars {
-    room = Size.of(room - unicode.char_width(char)) else return false
+// Returns where a cluster would end if its pieces were drawn one by one, or none if that's past the
+// end of the row.
+fn end_of_pieces(line: Row, column: Size) -> Size? {
+  require column < line.cells.size, line.cells[column].is_cluster()
+  claim if result is some(end) { end <= line.cells.size }
+
+  var end = column
+  for char in line.cluster_at(column).chars {
+    end += unicode.char_width(char)
+    if end > line.cells.size { return none }
   }
 
-  true
+  end
 }
 
 // Fills a row with default spaces from `start` to its end.

@@ -60,4 +60,4 @@ expect_to_show "   Menu 2" abcdefghi "🫩 Menu 1" "🫩 Menu 2"
 expect_to_show "👍 cd" "ab cd" "👍🏽 cd"
 expect_to_show "ab cd" "ab cd" "👍🏽 cd" "ab cd"
 expect_to_show "ok" ok 👍🏽 ok
-expect_to_show "☝  x" ok ☝🏽 "☝🏽 x"
+expect_to_show "☝  x" abcdef ☝🏽 "☝🏽 x"

@@ -113,6 +113,12 @@ test "a skin tone that's drawn by itself doesn't stay on its neighbors" {
   }
 }
 
+test "a piece that reaches one cell too far isn't left in half by erasing the rest of the row" {
+  var session = drawing_in_pieces(8)
+  session.terminal.erases_halves = true
+  for text in ["abcdef", "☝🏽"] { session.paint(written(8, 1, text)) }
+}
+
 test "a family that's drawn one by one doesn't stay on the flag beside it" {
   var session = drawing_in_pieces(12)
   for text in ["ab", "👨\u{200d}👩\u{200d}👧"] { session.send(written(12, 1, "{text}🇯🇵 cd ef")) }
