@@ -66,6 +66,13 @@ pub fn Cell.kind(self) -> Kind {
 
 pub fn Cell.is_cluster(self) -> Bool { (u64(self) & cluster_tag) != 0 }
 
+pub fn Cell.is_wide(self) -> Bool { (u64(self) & kind_field) == Kind.wide.bits }
+
+// Whether the cell has this style, and is a tail or one narrow code point.
+pub fn Cell.is_plain_in(self, style: StyleBits) -> Bool {
+  (u64(self) & ~(code_field | Kind.tail.bits)) == style << style_shift
+}
+
 pub fn Cell.is_space(self) -> Bool { @code() == ' ' and not @is_cluster() and @kind() != :tail }
 
 // Whether the cell is a narrow ASCII character, which is then the word's lowest byte.

@@ -68,9 +68,15 @@ inline fn has_unsure_width(line: Row, column: Size) -> Bool {
   require column < line.cells.size
 
   cell = line.cells[column]
-  if cell.is_cluster() { return true }
-  cell.kind() == :wide
-    and is_symbol(Char.of(u32(cell.code())) else panic("an untagged cell is made from a Char"))
+  cell.is_cluster()
+    or cell.is_wide()
+      and not is_common_letter(cell.code())
+      and is_symbol(Char.of(u32(cell.code())) else panic("an untagged cell is made from a Char"))
+}
+
+// Most Han, Hangul and kana, which needn't be looked up.
+inline fn is_common_letter(code: Int) -> Bool {
+  code is 0x4e00..=0x9fff | 0xac00..=0xd7a3 | 0x3041..=0x3096 | 0x30a1..=0x30ff
 }
 
 // An unassigned character may be a future emoji. Two emoji count as punctuation to Unicode.
@@ -88,7 +94,8 @@ fn end_of_span(line: Row, start: Size, end: Size) -> Size {
 
   style = line.cells[start].style_bits()
   for at in start + 1..end {
-    if has_unsure_width(line, at) or line.cells[at].style_bits() != style { return at }
+    if line.cells[at].is_plain_in(style) { continue }
+    if line.cells[at].style_bits() != style or has_unsure_width(line, at) { return at }
   }
 
   end
