@@ -225,6 +225,8 @@ fn paint_row(before: Row, after: Row, row: Size, edit pen: Pen, edit out: Text) 
 
   var blank_from = start_of_blanks(after), column = 0, covered = 0
   loop {
+    invariant after.is_boundary(column) and covered <= blank_from <= after.cells.size
+    invariant every i in blank_from..after.cells.size { after.cells[i] == Cell.blank(0) }
     decreases after.cells.size - column
 
     // What a cluster's pieces may have covered is printed again, whether or not it changed.

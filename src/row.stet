@@ -508,6 +508,7 @@ pub simd fn Row.next_change(self, before: Row, column: Size) -> (Size, Size)? {
   }
 
   claim if result is some((_, end)) { column < end }
+  claim if result is some((start, _)) and @is_boundary(column) { column <= start }
   claim if result is some((start, end)) {
     any i in start..end { not before.agrees_at(self, i) }
   }

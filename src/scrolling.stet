@@ -70,6 +70,8 @@ fn saves_bytes(bands: [Band], opened: [Size], lines: [Line]) -> Bool {
 
   var in_place: i128 = 0, scrolled = i128(scroll_cost * bands.size)
   for row in bands[0].top()..bands[bands.size - 1].bottom() {
+    invariant 0 <= in_place <= row * Size.largest()
+
     in_place += lines[row].cost_in_place()
   }
 
