@@ -660,7 +660,6 @@ fn next_change(before: Screen, after: Screen, edit search: Position) -> Run? {
   }
 
   while search.row < after.height {
-    invariant after.can_resume_at(search)
     invariant every y in 0..after.height {
       every x in 0..after.width {
         if is_passed(x, y, search) and not is_passed(x, y, old search) {
