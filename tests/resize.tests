@@ -15,6 +15,13 @@ test "a space at the edge is kept, and the gap that a wide character left isn't"
   expect rewrapped("ab日", 3, 5) == "ab日 |     |     |"
 }
 
+test "a tab at the edge leaves no space for a resize to show" {
+  var screen = written(4, 2, "abcd\tx")
+  expect picture(screen) == "abcd>x   |"
+  expect screen.resize(8, 2) == 0 and picture(screen) == "abcdx   |        |"
+  expect screen.cursor == Position { column: 5, row: 0 }
+}
+
 test "a wide character that no longer fits moves to the next row, with its style" (style: Style) {
   var screen = written(4, 2, "ab")
   screen.write("🇫🇷", style)

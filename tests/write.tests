@@ -80,3 +80,21 @@ test "an accent joins its letter in any column of a long line" {
   screen = written(90, 1, text)
   expect picture(screen) == "{text}|" and screen.character_at(column, 0)?.text == "{letter}\u{301}"
 }
+
+test "just the code points that stand for bad bytes are replaced" {
+  screen = written(6, 1, "a\u{10fe7f}\u{10fe80}\u{10feff}\u{10ff00}b")
+  for column, text in ["a", "\u{10fe7f}", "\u{fffd}", "\u{fffd}", "\u{10ff00}", "b"] {
+    expect screen.character_at(column, 0) == Character { text, style: Style {}, column, width: 1 }
+  }
+}
+
+test "an accent only joins a letter that came in the same write" {
+  var apart = written(4, 1, "e")
+  apart.write("\u{301}")
+  expect apart.character_at(0, 0)?.text == "e" and apart.character_at(1, 0)?.text == "\u{a0}\u{301}"
+  expect apart.cursor == Position { column: 2, row: 0 }
+
+  together = written(4, 1, "e\u{301}")
+  expect together.character_at(0, 0)?.text == "e\u{301}"
+  expect together.cursor == Position { column: 1, row: 0 }
+}
