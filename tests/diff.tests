@@ -1,5 +1,4 @@
 import cellgrid { Screen, Style, diff, each_change }
-import unicode
 import ./helpers { picture, written }
 
 // Describes the runs, after checking that they turn `before` into `after`.
@@ -59,17 +58,6 @@ test "a run splits into spans of one style" {
   }
 
   expect spans == [(0, "ab", Style {}), (2, "日c", bold), (5, "d", Style {})]
-}
-
-test "emoji in cells of their own don't join when they're painted" {
-  (first, second) = each(("👍\u{200b}🏽", ""), ("👍", "🏽"), ("👩\u{200d}", "🚀"))
-  var screen = written(6, 1, first)
-  screen.write(second)
-  expect screen.cursor.column == 4 and unicode.display_width(screen.row(0).text()) == 6
-}
-
-test "a stray flag letter doesn't take half of the flag after it" {
-  expect unicode.graphemes(written(4, 1, "🇺\u{200b}🇸🇪").row(0).text()).has("🇸🇪")
 }
 
 data Closed {}

@@ -1,3 +1,6 @@
+// What a paint leaves on a terminal. The files painter_*.tests each take one subject further, and
+// session.tests and terminal.tests have the helpers that they share.
+
 import cellgrid { Mask, Rect, Screen, Style }
 import ./helpers { written }
 import ./session { Session }
@@ -117,29 +120,4 @@ test "with no colors, colored spaces are erased too" {
   frame.clear(Style { background: :indexed(4) })
   session.paint(frame)
   expect session.terminal.printed == ""
-}
-
-test "a terminal that gives a cluster one column shifts nothing, and leaves nothing behind" {
-  frame = written(6, 1, "❤\u{fe0f}xy")
-  var session = Session.new(frame, each(Fill.all))
-  if each(false, true) { session.paint(written(6, 1, "abcdef")) }
-  session.terminal.joins_clusters = false
-  session.send(frame)
-  expect session.terminal.rows[0].map(spot => spot.text) == ["❤", " ", "x", "y", " ", " "]
-}
-
-test "a terminal that gives a cluster more columns doesn't wrap it" {
-  text = "abcdef"[..each(2..=6)] + each("👩\u{200d}🚀", "👍🏽")
-  frame = written(8, 2, "top\n{text}")
-  var session = Session.new(frame, :default_background)
-  session.terminal.joins_clusters = false
-  session.send(frame)
-  expect session.terminal.text(0) == "top     " and session.terminal.is_wrapping_on
-}
-
-// Some terminals would put the accent on the letter before, if wrapping were off.
-test "wrapping stays on for a cluster whose pieces fit" {
-  frame = written(4, 1, each("abce\u{301}", "👩\u{200d}🚀", "ab🇫🇷"))
-  var session = Session.new(frame, :default_background)
-  expect not session.paint(frame).contains("?7")
 }

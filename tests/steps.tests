@@ -1,12 +1,10 @@
 // Takes generated steps on a screen and on the model, and checks every rule after each.
 
-import cellgrid { Character, Colors, Mask, Position, Rect, Run, Screen, Style, diff, each_change }
+import cellgrid { Character, Mask, Position, Rect, Run, Screen, Style, diff, each_change }
 import random
 import unicode
 import ./model { Letter, Model }
-import ./session { Session }
 import ./splitting { any_text, split }
-import ./terminal { Fill }
 
 table Token       | text: Str      | width: Int {
   letter          | "a"            | 1
@@ -40,9 +38,9 @@ fn draw_area(edit rng: random.Rng, screen: Screen) -> Rect {
 }
 
 // A `large` screen has rows and texts that are long enough for the vector code.
-table Scale | widths: List<Int> {
-  small     | [5, 2, 3, 4, 9, 19]
-  large     | [70, 8, 17, 63, 64, 65, 131]
+pub table Scale | widths: List<Int> {
+  small         | [5, 2, 3, 4, 9, 19]
+  large         | [70, 8, 17, 63, 64, 65, 131]
 }
 
 // Returns each letter with the text that it's written as.
@@ -56,9 +54,9 @@ fn draw_letters(edit rng: random.Rng, scale: Scale, style: Style) -> List<(Text,
 
 fn joined(parts: [(Text, Letter)]) -> Text { parts.map(part => part.0).join("") }
 
-type Step = write | write_elsewhere | write_in | move | restyle | erase | scroll | resize
+pub type Step = write | write_elsewhere | write_in | move | restyle | erase | scroll | resize
 
-fn take_step(
+pub fn take_step(
   step: Step,
   scale: Scale,
   edit rng: random.Rng,
@@ -199,7 +197,7 @@ test "a screen and its patched copy agree with the model" (frames: List<List<Ste
   play(frames, :small, edit rng)
 }
 
-fn draw_frames(count: Size, edit rng: random.Rng) -> List<List<Step>> {
+pub fn draw_frames(count: Size, edit rng: random.Rng) -> List<List<Step>> {
   List.filled_by(count, _ => List.filled_by(rng.below(4), _ => Step.all[rng.below(Step.all.size)]))
 }
 
@@ -221,38 +219,4 @@ test "they agree on long rows, with text of every kind" (seed: u32) {
 test "they agree after a long session on long rows" {
   set_time_limit(120s)
   play_session(150, :large, 1)
-}
-
-// Paints what each list of steps draws, with now and then a terminal that something else wrote to.
-fn paint_frames(frames: [List<Step>], scale: Scale, colors: Colors, edit rng: random.Rng) {
-  width = scale.widths[0]
-  var screen = Screen.new(width, 4), model = Model.new(width, 4)
-  var session = Session.new(screen, Fill.all[rng.below(2)], colors)
-  for steps in frames {
-    (width_before, height_before) = (screen.width, screen.height)
-    for step in steps { take_step(step, scale, edit rng, edit screen, edit model) }
-    if not screen.has_size(width_before, height_before) {
-      session.spoil(screen)
-    } else if rng.below(20) == 0 {
-      session.spoil(screen)
-      session.painter.forget()
-    }
-
-    hide_cursor = rng.below(4) == 0
-    session.paint(screen, hide_cursor)
-    expect session.paint(screen, hide_cursor) == ""
-  }
-}
-
-test "a terminal shows each frame" (frames: List<List<Step>>, colors: Colors, seed: u32) {
-  set_time_limit(120s)
-  var rng = random.new(seed)
-  paint_frames(frames, :small, colors, edit rng)
-}
-
-test "it still does after a long session, and on long rows with text of every kind" {
-  set_time_limit(120s)
-  (frame_count, scale) = each((2000, Scale.small), (300, Scale.large))
-  var rng = random.new(1)
-  paint_frames(draw_frames(frame_count, edit rng), scale, each(Colors.all), edit rng)
 }

@@ -1,7 +1,9 @@
-// A terminal isn't given cells. It's given their text, and splits that into characters again.
+// A terminal isn't given cells. It's given their text, and splits that into characters again. So
+// the text of one cell mustn't join that of the next.
 
 import cellgrid { Screen }
 import unicode
+import ./helpers { written }
 
 fn flag_columns(characters: [Text]) -> List<Int> {
   var columns = List<Int>(), column = 0
@@ -72,6 +74,17 @@ test "each of Unicode's characters takes just its columns, whatever is beside it
 
 test "a chain of pictures is printed as its cells, however long it is" {
   expect_faithful(written_in_parts("👩\u{200d}".repeat(each(1..14)) + each("", "🚀", "|🚀")))
+}
+
+test "emoji in cells of their own don't join when they're printed" {
+  (first, second) = each(("👍\u{200b}🏽", ""), ("👍", "🏽"), ("👩\u{200d}", "🚀"))
+  var screen = written(6, 1, first)
+  screen.write(second)
+  expect screen.cursor.column == 4 and unicode.display_width(screen.row(0).text()) == 6
+}
+
+test "a stray flag letter doesn't take half of the flag after it" {
+  expect unicode.graphemes(written(4, 1, "🇺\u{200b}🇸🇪").row(0).text()).has("🇸🇪")
 }
 
 test "an emoji after a prefix letter takes both of its columns" {
