@@ -3,14 +3,12 @@
 
 import cellgrid { Mask, Rect, Screen, Style }
 import ./helpers { written }
-import ./session { Session }
-import ./terminal { Fill }
+import ./session { showing }
 
 test "the first paint assumes nothing, and nor does one after forgetting" {
   var frame = Screen.new(6, 3)
   frame.write("ab日", Style { bold: true })
-  var session = Session.new(frame, each(Fill.all))
-  session.paint(frame)
+  var session = showing(frame)
   expect session.terminal.text(0) == "ab日  " and session.terminal.text(2) == "      "
   expect (session.terminal.column, session.terminal.row) == (4, 0)
   expect session.paint(frame) == ""
@@ -28,8 +26,7 @@ test "the first paint assumes nothing, and nor does one after forgetting" {
 
 test "the last column neither wraps nor scrolls, and a new size is painted afresh" {
   var frame = written(4, 2, "abcdefgh")
-  var session = Session.new(frame, each(Fill.all))
-  session.paint(frame)
+  var session = showing(frame)
   expect session.terminal.text(0) == "abcd" and session.terminal.text(1) == "efgh"
   expect (session.terminal.column, session.terminal.row) == (3, 1)
   for (column, text, expected) in [(2, "日", "ef日"), (3, "x", "ef x")] {
@@ -46,15 +43,13 @@ test "the last column neither wraps nor scrolls, and a new size is painted afres
 }
 
 test "only what changed is printed" {
-  var session = Session.new(Screen.new(20, 2), :default_background)
-  session.paint(written(20, 2, "one two three\nfour"))
+  var session = showing(written(20, 2, "one two three\nfour"))
   session.paint(written(20, 2, "One two threE\nfour"))
   expect session.terminal.printed == "OE"
 }
 
 test "whether a row wraps isn't sent" {
-  var session = Session.new(Screen.new(3, 2), :default_background)
-  session.paint(written(3, 2, "ab日"))
+  var session = showing(written(3, 2, "ab日"))
   expect session.paint(written(3, 2, "ab\n日")) == ""
 }
 
@@ -79,21 +74,18 @@ test "each style is sent by itself, and doesn't leak into the next cell" {
     frame.write("b")
   }
 
-  var session = Session.new(frame, :default_background)
-  session.paint(frame)
+  _ = showing(frame)
 }
 
 test "a few unchanged cells are printed only where that's shorter than moving" {
-  var session = Session.new(Screen.new(20, 1), :default_background)
-  session.paint(written(20, 1, "a123b1234c─d"))
+  var session = showing(written(20, 1, "a123b1234c─d"))
   session.paint(written(20, 1, "A123B1234C─D"))
   expect session.terminal.printed == "A123BCD"
 }
 
 test "the default spaces that end a row are erased, and styled ones are printed" {
   var frame = written(200, 2, "abcdefghij".repeat(20))
-  var session = Session.new(frame, each(Fill.all))
-  session.paint(frame)
+  var session = showing(frame)
   frame.clear()
   frame.write("ok")
   expect session.paint(frame).size <= 50
@@ -106,8 +98,7 @@ test "the default spaces that end a row are erased, and styled ones are printed"
 
 test "the end of a row is erased in the default style, whatever was printed before it" {
   var frame = written(20, 1, "abcdefghijklmnopqrst")
-  var session = Session.new(frame, each(Fill.all))
-  session.paint(frame)
+  var session = showing(frame)
   frame.clear()
   frame.write("ok", Style { background: :indexed(4) })
   session.paint(frame)
@@ -115,8 +106,7 @@ test "the end of a row is erased in the default style, whatever was printed befo
 
 test "with no colors, colored spaces are erased too" {
   var frame = written(20, 1, "abcdefghijklmnopqrst")
-  var session = Session.new(frame, :current_background, :no_color)
-  session.paint(frame)
+  var session = showing(frame, :no_color)
   frame.clear(Style { background: :indexed(4) })
   session.paint(frame)
   expect session.terminal.printed == ""

@@ -1,5 +1,5 @@
 import cellgrid { Colors, Painter, Screen, Style }
-import ./session { Session }
+import ./session { showing }
 import ./terminal { Ink }
 
 table five_inks(colors: Colors) -> List<Ink> {
@@ -20,9 +20,7 @@ fn five_cells() -> Screen {
 
 test "each setting maps the colors, and keeps the styles" {
   colors = each(Colors.all)
-  var session = Session.new(five_cells(), :default_background, colors)
-  session.paint(five_cells())
-  looks = session.terminal.rows[0].map(spot => spot.look)
+  looks = showing(five_cells(), colors).terminal.rows[0].map(spot => spot.look)
   expect looks.map(look => look.foreground) == five_inks(colors)
   expect looks.map(look => look.modes.keys()) == [[1, 2], [2], [], [], []]
 }
@@ -41,15 +39,13 @@ test "every RGB color becomes the nearest entry of the palette" {
     frame.write(" ", Style { background: :rgb15(u8(n >> 10), u8((n >> 5) & 31), u8(n & 31)) })
   }
 
-  var session = Session.new(frame, :default_background, :palette256)
-  session.paint(frame)
+  _ = showing(frame, :palette256)
 }
 
 test "a change of color that the setting hides isn't sent" {
   var frame = Screen.new(4, 1)
-  var session = Session.new(frame, :default_background, each(Colors.palette256, Colors.no_color))
   frame.write("ab", Style { foreground: :rgb15(31, 0, 0) })
-  session.paint(frame)
+  var session = showing(frame, each(Colors.palette256, Colors.no_color))
   frame.write("\rab", Style { foreground: :indexed(196) })
   expect session.paint(frame) == ""
 }

@@ -1,6 +1,6 @@
 import cellgrid { Colors, Mask, Rect, Screen, Style }
 import random
-import ./session { Session }
+import ./session { Session, showing }
 import ./terminal { Fill }
 
 const on_blue = Style { background: :indexed(4) }
@@ -21,12 +21,6 @@ fn drawn(lines: [Text], width: Int = 200, style: Style = Style {}) -> Screen {
   frame.clear(style)
   for row, line in lines { _ = frame.write_in(whole_row(row), line, style) }
   frame
-}
-
-fn showing(frame: Screen, colors: Colors = :full) -> Session {
-  var session = Session.new(frame, each(Fill.all), colors)
-  session.paint(frame)
-  session
 }
 
 fn log_between_bars(first: Int) -> Screen {

@@ -1,6 +1,6 @@
 import cellgrid { Colors, Painter, Screen }
 import ./helpers { written }
-import ./session { Session }
+import ./session { Session, showing }
 
 fn command(title: Str) -> Text { "\u{1b}]2;{title}\u{1b}\\" }
 
@@ -69,8 +69,7 @@ test "an empty title is sent like any other" {
 
 test "a painter that was never given a title sends none, even after forgetting" {
   frame = Screen.new(2, 1)
-  var session = Session.new(frame, :default_background)
-  session.paint(frame)
+  var session = showing(frame)
   session.painter.forget()
   session.paint(frame)
   expect session.terminal.title is none

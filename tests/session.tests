@@ -10,6 +10,13 @@ pub fn Session.new(frame: Screen, fill: Fill, colors: Colors = :full) -> Session
   Session { painter: Painter.new(colors), colors, terminal }
 }
 
+// Starts a session by painting a frame. The test runs once with each way of erasing.
+pub fn showing(frame: Screen, colors: Colors = :full) -> Session {
+  var session = Session.new(frame, each(Fill.all), colors)
+  session.paint(frame)
+  session
+}
+
 // Returns what was sent.
 pub fn Session.send(edit self, frame: Screen, hide_cursor: Bool = false) -> ignorable Text {
   var out = "earlier"
