@@ -15,3 +15,25 @@ pub fn picture(screen: Screen) -> Text {
 
   out
 }
+
+// Generated texts are made of these. The plain words are the first six, each of which is one
+// character or a line feed.
+const words: List<Text> = [
+  "a",
+  " ",
+  "\n",
+  "日",
+  "e\u{301}",
+  "🇫🇷",
+  "bc",
+  "defghijkl",
+  "क्षि",
+  "\t",
+  "\r",
+  "\u{200b}",
+]
+
+pub type Word = Int where 0 <= it < 12
+pub type PlainWord = Word where it < 6
+
+pub fn text_of(picks: [Word]) -> Text { picks.map(word => words[word]).join("") }

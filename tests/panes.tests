@@ -1,7 +1,7 @@
 // Text is laid out in the whole of a pane, however much of that is on the screen.
 
 import cellgrid { Rect, Screen, Style }
-import ./helpers { picture, written }
+import ./helpers { Word, picture, text_of, written }
 
 test "a pane that slides off the top loses its first line" {
   var screen = Screen.new(6, 3)
@@ -36,23 +36,6 @@ type Row = Int where -6 <= it <= 4
 type PaneWidth = Int where 0 <= it <= 20
 type PaneHeight = Int where 0 <= it <= 8
 
-const words: List<Text> = [
-  "a",
-  "bc",
-  "defghijkl",
-  " ",
-  "日",
-  "e\u{301}",
-  "🇫🇷",
-  "क्षि",
-  "\t",
-  "\n",
-  "\r",
-  "\u{200b}",
-]
-
-type Word = Int where 0 <= it < 12
-
 fn dotted(width: Int, height: Int) -> Screen { written(width, height, ".".repeat(width * height)) }
 
 // It's compared with the same pane on a screen that's large enough.
@@ -63,7 +46,7 @@ test "a pane shows the same text in the same places wherever it's put" (
   width: PaneWidth,
   height: PaneHeight,
 ) {
-  (text, bold) = (picks.map(word => words[word]).join(""), Style { bold: true })
+  (text, bold) = (text_of(picks), Style { bold: true })
   var whole = dotted(22, 9), screen = dotted(9, 3)
   rest = whole.write_in(Rect { column: 0, row: 0, width, height }, text, bold)
   expect screen.write_in(Rect { column, row, width, height }, text, bold) == rest

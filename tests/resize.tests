@@ -1,5 +1,5 @@
 import cellgrid { BadSize, Character, Mask, Position, Rect, Screen, Style }
-import ./helpers { picture, written }
+import ./helpers { PlainWord, picture, text_of, written }
 
 fn rewrapped(text: Str, old_width: Int, new_width: Int) -> Text {
   var screen = written(old_width, 3, text)
@@ -76,17 +76,14 @@ test "a refused size changes nothing" {
   expect screen == written(4, 2, "日本")
 }
 
-const words: List<Text> = ["a", " ", "\n", "日", "e\u{301}", "🇫🇷"]
-
-type Word = Int where 0 <= it < 6
 type SmallWidth = Int where 2 <= it <= 9
 
 test "resizing between two writes is the same as starting at the last size" (
-  first: List<Word>,
-  second: List<Word>,
+  first: List<PlainWord>,
+  second: List<PlainWord>,
   widths: [SmallWidth; 3],
 ) {
-  (start, end) = (first.map(word => words[word]).join(""), second.map(word => words[word]).join(""))
+  (start, end) = (text_of(first), text_of(second))
   height = first.size + second.size + 1
   var screen = written(widths[0], height, start)
   for width in widths { expect screen.resize(width, height) == 0 }
@@ -121,7 +118,7 @@ fn marked_lines(take screen: Screen) -> List<Text> {
   })
 }
 
-type FewWords = List<Word> where it.size <= 12
+type FewWords = List<PlainWord> where it.size <= 12
 
 // It's compared with a resize that has room for every row.
 test "a resize drops rows only if its text and the cursor's row don't fit" (
@@ -131,7 +128,7 @@ test "a resize drops rows only if its text and the cursor's row don't fit" (
   column: u8,
   row: u8,
 ) {
-  var before = written(old_width, picks.size + 4, picks.map(word => words[word]).join(""))
+  var before = written(old_width, picks.size + 4, text_of(picks))
   before.move_to(Int(column) % (old_width + 1), Int(row) % before.height)
   var roomy = copy before
   expect roomy.resize(width, 5 * before.height) == 0
