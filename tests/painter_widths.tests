@@ -5,7 +5,7 @@ import random
 import unicode
 import ./helpers { written }
 import ./session { Session }
-import ./terminal { Fill }
+import ./terminal { Fill, Quirks }
 
 const letters: List<Text> = ["a", "bcd", " ", "   ", "é", "─", "日", "本語"]
 const clusters: List<Text> = ["e\u{301}", "🇯🇵", "कि", "น้ำ", "❤\u{fe0f}"]
@@ -32,9 +32,9 @@ test "each cell shows the frame, however a terminal draws and whatever was there
   var rng = random.new(seed)
   var frame = Screen.new([2, 3, 7, 20][rng.below(4)], 1 + rng.below(3))
   var session = Session.new(frame, Fill.all[rng.below(2)])
-  session.terminal.joins_clusters = rng.below(4) == 0
-  session.terminal.erases_halves = rng.below(2) == 0
-  for symbol in symbols.chars { session.terminal.own_widths[symbol] = rng.below(3) }
+  session.terminal.quirks.splits_clusters = rng.below(4) != 0
+  session.terminal.quirks.erases_halves = rng.below(2) == 0
+  for symbol in symbols.chars { session.terminal.quirks.own_widths[symbol] = rng.below(3) }
   for _ in 0..30 {
     for _ in 0..=rng.below(3) { change(edit frame, edit rng) }
     session.paint(frame)
@@ -47,14 +47,14 @@ test "a flag or a syllable shows whole over half of a wide character" {
     each((" 日本", "🇯🇵日本"), (" 日本", "कि日本"), (" 日本", "น้ำ日本"), ("a日", "🇫🇷é"))
 
   var session = Session.new(Screen.new(8, 1), each(Fill.all))
-  (session.terminal.joins_clusters, session.terminal.erases_halves) = (false, true)
+  session.terminal.quirks = Quirks { splits_clusters: true, erases_halves: true }
   for text in [before, after] { session.paint(written(8, 1, text)) }
 }
 
 test "a symbol that's drawn narrow, or not at all, leaves the rest of its row in place" {
   (symbol, columns, expected) = each(('☰', 1, "☰  Menu 2   "), ('\u{1fae9}', 0, "   Menu 2   "))
   var session = Session.new(Screen.new(12, 1), each(Fill.all))
-  session.terminal.own_widths[symbol] = columns
+  session.terminal.quirks.own_widths[symbol] = columns
   for text in ["abcdefghi", "{symbol} Menu 1", "{symbol} Menu 2"] {
     session.send(written(12, 1, text))
   }
@@ -79,7 +79,7 @@ test "any double-width emoji or symbol may be drawn narrow, or not at all" {
   var session = Session.new(Screen.new(5, 1), :default_background)
   columns = each(0, 1)
   for symbol in wide_characters(each("Emoji", "Extended_Pictographic", "Symbol", "Other_Number")) {
-    session.terminal.own_widths[symbol] = columns
+    session.terminal.quirks.own_widths[symbol] = columns
     for text in ["vwxyz", "a{symbol}bz"] { session.paint(written(5, 1, text)) }
   }
 }
@@ -96,15 +96,15 @@ test "double-width letters, digits and punctuation are sent as plainly as ASCII"
   expect out == "\u{1b}[?25l\u{1b}[0m\u{1b}[r\u{1b}[2J\u{1b}[1;1H{text}"
 }
 
-fn drawing_in_pieces(width: Int) -> Session {
+fn splitting_clusters(width: Int) -> Session {
   var session = Session.new(Screen.new(width, 1), each(Fill.all))
-  session.terminal.joins_clusters = false
+  session.terminal.quirks.splits_clusters = true
   session
 }
 
 test "a skin tone that's drawn by itself doesn't stay on its neighbors" {
   rest = each(" cd   ", "      ")
-  var session = drawing_in_pieces(8)
+  var session = splitting_clusters(8)
   for (text, shown) in [("ab", "ab"), ("👍🏽", "👍"), ("ab", "ab")] {
     frame = written(8, 1, text + rest)
     session.send(frame)
@@ -114,32 +114,31 @@ test "a skin tone that's drawn by itself doesn't stay on its neighbors" {
 }
 
 test "a piece that reaches one cell too far isn't left in half by erasing the rest of the row" {
-  var session = drawing_in_pieces(8)
-  session.terminal.erases_halves = true
+  var session = splitting_clusters(8)
+  session.terminal.quirks.erases_halves = true
   for text in ["abcdef", "☝🏽"] { session.paint(written(8, 1, text)) }
 }
 
 test "a family that's drawn one by one doesn't stay on the flag beside it" {
-  var session = drawing_in_pieces(12)
+  var session = splitting_clusters(12)
   for text in ["ab", "👨\u{200d}👩\u{200d}👧"] { session.send(written(12, 1, "{text}🇯🇵 cd ef")) }
-  expect session.terminal.rows[0][..4].map(spot => spot.text) == ["👨", "", "🇯", "🇵"]
+  expect session.terminal.cells(0)[..4] == ["👨", "", "🇯", "🇵"]
   expect session.terminal.text(0) == "👨🇯🇵 cd ef  "
 }
 
 test "a terminal that gives a cluster one column shifts nothing, and leaves nothing behind" {
   frame = written(6, 1, "❤\u{fe0f}xy")
-  var session = Session.new(frame, each(Fill.all))
+  var session = splitting_clusters(6)
   if each(false, true) { session.paint(written(6, 1, "abcdef")) }
-  session.terminal.joins_clusters = false
   session.send(frame)
-  expect session.terminal.rows[0].map(spot => spot.text) == ["❤", " ", "x", "y", " ", " "]
+  expect session.terminal.cells(0) == ["❤", " ", "x", "y", " ", " "]
 }
 
 test "a terminal that gives a cluster more columns doesn't wrap it" {
   text = "abcdef"[..each(2..=6)] + each("👩\u{200d}🚀", "👍🏽")
   frame = written(8, 2, "top\n{text}")
   var session = Session.new(frame, :default_background)
-  session.terminal.joins_clusters = false
+  session.terminal.quirks.splits_clusters = true
   session.send(frame)
   expect session.terminal.text(0) == "top     " and session.terminal.is_wrapping_on
 }

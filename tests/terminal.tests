@@ -1,5 +1,8 @@
-// A strict terminal for the painter to write to. It behaves as xterm does, takes only the commands
-// that README.md lists, and fails the test at anything that terminals differ on.
+// A strict terminal for the painter to write to. It takes only the commands that README.md lists,
+// obeys them as xterm does, and fails the test at anything that terminals differ on.
+//
+// The exceptions are the differences that the painter has to cope with, where a test chooses what
+// it imitates. Those are its `Fill` and its `Quirks`, one of which is tmux's.
 
 import cellgrid { Character, Color, Colors, Screen, Style }
 import unicode
@@ -9,19 +12,27 @@ pub type Ink = default | indexed(Int) | rgb(Int, Int, Int)
 // `modes` holds the numbers that turned its styles on, such as 1 for bold.
 pub data Look { foreground: Ink = :default, background: Ink = :default, modes: Set<Int> = Set() }
 
-// The second half of a wide character has no text.
-pub data Spot { text: Text, look: Look }
+// A `torn` cell held half of a wide character whose other half was overwritten. Terminals differ in
+// what they show there.
+pub type Content = text(Text) | second_half | torn
+
+pub data Spot { content: Content, look: Look }
 
 // What erasing and scrolling fill with.
 pub type Fill = current_background | default_background
+
+// By default it draws each character just as the frame has it.
+pub data Quirks {
+  splits_clusters: Bool = false,  // Each code point takes its own width, as in xterm.
+  erases_halves: Bool = false,  // Erasing half of a wide character leaves the other, as in tmux.
+  own_widths: Map<Char, Int> = Map(),  // Where it disagrees with Unicode. It ignores one of 0.
+}
 
 pub data Terminal {
   width: Int,
   rows: List<List<Spot>>,
   fill: Fill,
-  joins_clusters: Bool = true,  // Otherwise each character takes its own width, as in xterm.
-  erases_halves: Bool = false,  // Erasing half of a wide character leaves the other, as in tmux.
-  own_widths: Map<Char, Int> = Map(),  // Where it disagrees with Unicode. It ignores one of 0.
+  quirks: Quirks = Quirks {},
   column: Int = 0,
   row: Int = 0,
   will_wrap: Bool = false,
@@ -42,7 +53,7 @@ pub fn Terminal.spoiled(width: Int, height: Int, fill: Fill) -> Terminal {
   red = Look { foreground: :indexed(1), background: :indexed(52) }
   Terminal {
     width,
-    rows: List.filled(height, List.filled(width, Spot { text: "x", look: red })),
+    rows: List.filled(height, List.filled(width, Spot { content: :text("x"), look: red })),
     fill,
     column: width - 1,
     row: height - 1,
@@ -52,7 +63,16 @@ pub fn Terminal.spoiled(width: Int, height: Int, fill: Fill) -> Terminal {
   }
 }
 
-pub fn Terminal.text(self, row: Int) -> Text { @rows[row].map(spot => spot.text).join("") }
+// Returns the text of each of a row's cells. The second half of a wide character has none.
+pub fn Terminal.cells(self, row: Int) -> List<Text> {
+  @rows[row].map(spot => match spot.content {
+    :text(text) => copy text
+    :second_half => ""
+    :torn => panic("row {row} has a torn cell")
+  })
+}
+
+pub fn Terminal.text(self, row: Int) -> Text { @cells(row).join("") }
 
 // `printed`, `erasures` and `scrolls` then say what this output did. The frame is only asked which
 // characters make one cluster, since terminals disagree on that.
@@ -76,7 +96,10 @@ pub fn Terminal.receive(edit self, output: Str, frame: Screen) {
       rest = rest[character.text.size..]
     } else {
       expect not char.is_unsafe_to_print() and unicode.char_width(char) > 0
-      for (piece, columns) in @pieces("{char}", unicode.char_width(char)) { @print(piece, columns) }
+      for (part, columns) in @drawn_parts("{char}", unicode.char_width(char)) {
+        @print(part, columns)
+      }
+
       rest = rest[char.utf8_size()..]
     }
   }
@@ -140,16 +163,16 @@ fn Terminal.set_look(edit self, numbers: [Int]) {
 }
 
 fn Terminal.print_cluster(edit self, text: Str, width: Int) {
-  for (piece, columns) in @pieces(text, width) { @print(piece, columns) }
+  for (part, columns) in @drawn_parts(text, width) { @print(part, columns) }
   @is_after_cluster = true
 }
 
 // Returns what it draws for one of a frame's characters, and how wide each part is.
-fn Terminal.pieces(self, text: Str, width: Int) -> List<(Text, Int)> {
-  if @joins_clusters and text.char_count() > 1 { return [(copy text, width)] }
+fn Terminal.drawn_parts(self, text: Str, width: Int) -> List<(Text, Int)> {
+  if not @quirks.splits_clusters and text.char_count() > 1 { return [(copy text, width)] }
   text.chars
-    .map(char => ("{char}", @own_widths.get(char) else unicode.char_width(char)))
-    .filter(piece => piece.1 > 0)
+    .map(char => ("{char}", @quirks.own_widths.get(char) else unicode.char_width(char)))
+    .filter(part => part.1 > 0)
 }
 
 fn Terminal.print(edit self, text: Str, width: Int) {
@@ -159,9 +182,10 @@ fn Terminal.print(edit self, text: Str, width: Int) {
     return
   }
 
-  @cut_around(@row, @column, @column + width)
+  @tear_around(@row, @column, @column + width)
   for half in 0..width {
-    @rows[@row][@column + half] = Spot { text: if half == 0 { text } else { "" }, look: @look }
+    content: Content = if half == 0 { :text(text) } else { :second_half }
+    @rows[@row][@column + half] = Spot { content, look: @look }
   }
 
   @printed.add(text)
@@ -171,7 +195,7 @@ fn Terminal.print(edit self, text: Str, width: Int) {
 
 fn Terminal.erase(edit self, row: Int, start: Int, end: Int) {
   expect not @is_cursor_visible
-  if not @erases_halves { @cut_around(row, start, end) }
+  if not @quirks.erases_halves { @tear_around(row, start, end) }
   for column in start..end { @rows[row][column] = @blank() }
   @erasures += 1
 }
@@ -187,18 +211,18 @@ fn Terminal.scroll(edit self, count: Int, is_up: Bool) {
 
 fn Terminal.blank(self) -> Spot {
   background = if @fill == :current_background { @look.background } else { :default }
-  Spot { text: " ", look: Look { background } }
+  Spot { content: :text(" "), look: Look { background } }
 }
 
-// Terminals differ in what they leave of a wide character that's half overwritten.
-fn Terminal.cut_around(edit self, row: Int, start: Int, end: Int) {
+// Tears any wide character that's only half in the columns that are about to be overwritten.
+fn Terminal.tear_around(edit self, row: Int, start: Int, end: Int) {
   for column in [start, end] {
-    // Where a first half was erased, the second does no harm until it's printed on. It then spoils
-    // whatever is before it.
-    if column == end and @rows[row][end - 1].text == " " { continue }
-    if column < @width and @rows[row][column].text == "" {
-      @rows[row][column - 1].text = "half"
-      @rows[row][column].text = "half"
+    // With `erases_halves`, a second half may be left after a space. As in tmux, it does no harm
+    // until it's printed on, and then tears whatever is before it.
+    if column == end and @rows[row][end - 1].content == :text(" ") { continue }
+    if column < @width and @rows[row][column].content == :second_half {
+      @rows[row][column - 1].content = :torn
+      @rows[row][column].content = :torn
     }
   }
 }
@@ -218,24 +242,28 @@ pub fn Terminal.expect_to_show(self, frame: Screen, colors: Colors) {
 }
 
 // A character's cells hold all that this terminal draws for it, and then spaces. If that's too
-// wide for them, they hold its first piece.
+// wide for them, they hold its first code point.
 fn Terminal.expect_character(self, character: Character, row: Int, colors: Colors) {
   look = look_of(character.style, colors)
   var drawn = List<Spot>()
-  for (text, width) in @pieces(character.text, character.width) {
-    drawn.push(Spot { text, look })
-    if width == 2 { drawn.push(Spot { text: "", look }) }
+  for (text, width) in @drawn_parts(character.text, character.width) {
+    drawn.push(Spot { content: :text(text), look })
+    if width == 2 { drawn.push(Spot { content: :second_half, look }) }
   }
 
   for half in 0..character.width {
     column = character.column + half
     spot = @rows[row][column]
     if half >= drawn.size {
-      expect (column, row, spot.text) == (column, row, " ")
-    } else if half > 0 and drawn.size > character.width and drawn[half].text != "" {
-      // The second piece may have been cut off, and mustn't reach into the next cell.
-      is_narrow_piece = character.text.contains(spot.text) and unicode.display_width(spot.text) == 1
-      expect spot.text == " " or spot.text == "half" or is_narrow_piece
+      expect (column, row, spot.content) == (column, row, :text(" "))
+    } else if half > 0 and drawn.size > character.width and drawn[half].content != :second_half {
+      // The second code point may have been cut off, and mustn't reach into the next cell.
+      expect match spot.content {
+        :text(text) =>
+          text == " " or character.text.contains(text) and unicode.display_width(text) == 1
+        :torn => true
+        :second_half => false
+      }
     } else {
       expect (column, row, spot) == (column, row, drawn[half])
     }
@@ -291,12 +319,12 @@ fn cube_level(step: Int) -> Int {
   if step == 0 { 0 } else { step * 40 + 55 }
 }
 
-test "the terminal keeps its cursor on the last column, and spoils half of a wide character" {
+test "the terminal keeps its cursor on the last column, and tears a half-overwritten character" {
   var terminal = Terminal.spoiled(4, 1, :default_background)
   terminal.receive("\u{1b}[?25l\u{1b}[1;3H日", Screen.new(4, 1))
   expect terminal.text(0) == "xx日" and terminal.column == 3 and terminal.will_wrap
   terminal.receive("\u{1b}[1;4Hy", Screen.new(4, 1))
-  expect terminal.text(0) == "xxhalfy"
+  expect terminal.rows[0].map(spot => spot.content) == [:text("x"), :text("x"), :torn, :text("y")]
 }
 
 test "the terminal erases with either background" {
@@ -304,5 +332,5 @@ test "the terminal erases with either background" {
     each((Fill.current_background, Ink.indexed(4)), (Fill.default_background, Ink.default))
   var terminal = Terminal.spoiled(2, 1, fill)
   terminal.receive("\u{1b}[?25l\u{1b}[0;4;48;5;4m\u{1b}[2J", Screen.new(2, 1))
-  expect terminal.rows[0][1] == Spot { text: " ", look: Look { background } }
+  expect terminal.rows[0][1] == Spot { content: :text(" "), look: Look { background } }
 }
