@@ -6,6 +6,7 @@ import ./cell { Cell }
 import ./colors { Colors, map_style }
 import ./geometry { Position }
 import ./pen { Pen, add_title, title_command }
+import ./printing { print_cells }
 import ./row { Row, Width, min_width }
 import ./run as runs
 import ./style { Mask, pack, pack_mask }
@@ -218,30 +219,26 @@ fn recolor(edit row: Row, colors: Colors) {
   }
 }
 
-// A run that overwrites half of a wide character always takes in the other half, which has changed
-// too. So it doesn't matter what the terminal would leave of that.
+// Prints each range of cells that changed, and erases the default spaces that end the row if any of
+// those did.
+//
+// A range that overwrites half of a wide character always takes in the other half, which has
+// changed too. So it doesn't matter what the terminal would leave of that.
 fn paint_row(before: Row, after: Row, row: Size, edit pen: Pen, edit out: Text) {
   require before.cells.size == after.cells.size
 
-  var blank_from = start_of_blanks(after), column = 0, covered = 0
-  loop {
-    invariant after.is_boundary(column) and covered <= blank_from <= after.cells.size
-    invariant every i in blank_from..after.cells.size { after.cells[i] == Cell.blank(0) }
-    decreases after.cells.size - column
+  spaces_start = start_of_blanks(after)
+  var painted = 0
+  while after.next_change(before, painted) is some((start, end)) {
+    invariant after.is_boundary(painted)
+    decreases after.cells.size - painted
 
-    // What a cluster's pieces may have covered is printed again, whether or not it changed.
-    (start, end) = if covered > column {
-      after.whole_characters(column, covered)
-    } else {
-      after.next_change(before, column) else return
+    // `print_cells` may have gone on into those spaces already.
+    if start >= spaces_start {
+      return pen.erase_rest(after, row, max(spaces_start, painted), edit out)
     }
 
-    if start >= blank_from { return pen.erase_rest(after, row, blank_from, edit out) }
-    column = min(end, blank_from)
-    covered = pen.print(after, row, start, column, edit out)
-
-    // That includes spaces, since tmux would erase just half of a piece that reaches into one.
-    blank_from = max(blank_from, covered)
+    painted = print_cells(after, row, start, min(end, spaces_start), edit pen, edit out)
   }
 }
 

@@ -1,6 +1,5 @@
 // The commands that go to a terminal. Nothing else in the package writes one.
 
-import unicode
 import ./bands { Band }
 import ./geometry { Position }
 import ./row { Row }
@@ -33,116 +32,42 @@ pub spec fn title_command(title: Title) -> [u8] {
   [0x1b, 0x5d, 0x32, 0x3b] + title.text.bytes + [0x1b, 0x5c]
 }
 
-// Prints some whole characters of the screen's row `row`. Returns the column up to which they may
-// have covered it, which is past `end` if a cluster's pieces would be.
-pub fn Pen.print(edit self, line: Row, row: Size, start: Size, end: Size, edit out: Text) -> Size {
-  require start < end <= line.cells.size
-  claim result <= line.cells.size
+// Gets ready to print at a place in `line`, in the style of the cell that's there.
+pub fn Pen.start_at(edit self, line: Row, place: Position, edit out: Text) {
+  require place.column < line.cells.size
 
   @set_visible(false, edit out)
-  var at = start, covered = end
-  while at < end {
-    decreases end - at
-
-    @move_along(line, Position { column: at, row }, edit out)
-    @set_style(line.cells[at].style_bits(), edit out)
-    if has_unsure_width(line, at) {
-      next = line.whole_characters(at, at + 1).1
-      covered = max(covered, @print_unsure(line, row, at, next, edit out))
-      at = next
-    } else {
-      next = end_of_span(line, at, end)
-      line.add_text(at, next, edit out)
-      at = next
-
-      // After the last column, the cursor is waiting to wrap until it's placed again.
-      @place = if at < line.cells.size { Position { column: at, row } } else { none }
-    }
-  }
-
-  covered
+  @move_along(line, place, edit out)
+  @set_style(line.cells[place.column].style_bits(), edit out)
 }
 
-// Whether a terminal may give the character more columns than we do, or fewer.
-inline fn has_unsure_width(line: Row, column: Size) -> Bool {
-  require column < line.cells.size
+// Prints the whole characters of `line` from `place`, where the cursor is, up to the column `end`.
+pub fn Pen.print(edit self, line: Row, place: Position, end: Size, edit out: Text) {
+  require place.column < end <= line.cells.size
 
-  cell = line.cells[column]
-  cell.is_cluster()
-    or cell.is_wide()
-      and not is_common_letter(cell.code())
-      and is_symbol(Char.of(u32(cell.code())) else panic("an untagged cell is made from a Char"))
+  line.add_text(place.column, end, edit out)
+
+  // After the last column, the cursor is waiting to wrap until it's placed again.
+  @place = if end < line.cells.size { Position { ..place, column: end } } else { none }
 }
 
-// Most Han, Hangul and kana, which needn't be looked up.
-inline fn is_common_letter(code: Int) -> Bool {
-  code is 0x4e00..=0x9fff | 0xac00..=0xd7a3 | 0x3041..=0x3096 | 0x30a1..=0x30ff
-}
-
-// An unassigned character may be a future emoji. Two emoji count as punctuation to Unicode.
-fn is_symbol(char: Char) -> Bool {
-  match unicode.category(char) {
-    :other_symbol | :math_symbol | :currency_symbol | :modifier_symbol => true
-    :other_number | :unassigned => true
-    else => char is '〰' | '〽'
-  }
-}
-
-// Returns where another style or a character of unsure width starts, or `end` if that comes first.
-fn end_of_span(line: Row, start: Size, end: Size) -> Size {
+// Like `print`, but the next move places the cursor outright, wherever this left it.
+pub fn Pen.print_and_lose_place(edit self, line: Row, start: Size, end: Size, edit out: Text) {
   require start < end <= line.cells.size
 
-  style = line.cells[start].style_bits()
-  for at in start + 1..end {
-    if line.cells[at].is_plain_in(style) { continue }
-    if line.cells[at].style_bits() != style or has_unsure_width(line, at) { return at }
-  }
-
-  end
-}
-
-// Prints one character of unsure width. Returns the column up to which it may have covered the row.
-fn Pen.print_unsure(
-  edit self,
-  line: Row,
-  row: Size,
-  start: Size,
-  end: Size,
-  edit out: Text,
-) -> Size {
-  require start < end <= line.cells.size
-  claim result <= line.cells.size
-
-  // One that's drawn narrow would leave an old character in its second column. Spaces clear that
-  // better than erasing does, after which tmux keeps the other half of a wide character.
-  if end - start == 2 {
-    out.add("  ")
-    @place = none
-    @move_to(Position { column: start, row }, edit out)
-  }
-
-  // One that's drawn piece by piece could wrap, and scroll the whole screen.
-  pieces_end: Size? = if line.cells[start].is_cluster() { end_of_pieces(line, start) } else { end }
-  if pieces_end is none { out.add("{csi}?7l") }
   line.add_text(start, end, edit out)
-  if pieces_end is none { out.add("{csi}?7h") }
   @place = none
-  pieces_end else line.cells.size
 }
 
-// Returns where a cluster would end if its pieces were drawn one by one, or none if that's past the
-// end of the row.
-fn end_of_pieces(line: Row, column: Size) -> Size? {
-  require column < line.cells.size, line.cells[column].is_cluster()
-  claim if result is some(end) { end <= line.cells.size }
+// Prints two spaces at `place`, where the cursor is, and goes back there.
+pub fn Pen.blank_two_cells(edit self, place: Position, edit out: Text) {
+  out.add("  ")
+  @place = none
+  @move_to(place, edit out)
+}
 
-  var end = column
-  for char in line.cluster_at(column).chars {
-    end += unicode.char_width(char)
-    if end > line.cells.size { return none }
-  }
-
-  end
+pub fn set_wrapping(is_on: Bool, edit out: Text) {
+  out.add("{csi}?7{if is_on { "h" } else { "l" }}")
 }
 
 // Fills a row with default spaces from `start` to its end.
@@ -187,8 +112,9 @@ fn Pen.move_to(edit self, place: Position, edit out: Text) {
 // The shortest command that moves right takes four bytes.
 const most_reprinted = 3
 
-// Moves to a place in `line`, whose cells to the left of it are already on the terminal.
-fn Pen.move_along(edit self, line: Row, place: Position, edit out: Text) {
+// Moves to a place in `line`, whose cells to the left of it are already on the terminal. It's
+// inline for speed, since it comes before every span.
+inline fn Pen.move_along(edit self, line: Row, place: Position, edit out: Text) {
   require place.column < line.cells.size
 
   start = @place else return @move_to(place, edit out)

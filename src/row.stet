@@ -83,6 +83,13 @@ pub fn Row.is_boundary(self, column: Size) -> Bool {
   column == @cells.size or column < @cells.size and @cells[column].kind() != :tail
 }
 
+// Returns this column, or the next if this one is in the middle of a wide character.
+pub fn Row.boundary_from(self, column: Size) -> Size {
+  require column <= @cells.size
+
+  column + Int(not @is_boundary(column))
+}
+
 // Widens a range of columns to take in any wide character that's only half in it.
 pub fn Row.whole_characters(self, start: Size, end: Size) -> (Size, Size) {
   require start < end <= @cells.size
