@@ -19,6 +19,8 @@ import ./src/safety { is_safe_text }
 import ./src/standalone { cells_of, is_one_wide_character }
 import ./src/style as styles { StyleBits }
 
+part src/screen/changes, src/screen/panes, src/screen/writing
+
 pub type Width = rows.Width
 pub type Level = styles.Level
 pub type Color = styles.Color
@@ -137,76 +139,6 @@ pub inline fn Screen.write(edit self, text: Str, style: Style = Style {}) {
   @write_packed(text, styles.pack(style))
 }
 
-fn Screen.write_packed(edit self, text: Str, bits: StyleBits) {
-  claim if is_one_wide_character(text) { @has_written(old self, text, 2, bits) }
-
-  var pieces = Pieces.new(text)
-  loop {
-    invariant if is_one_wide_character(text) {
-      if pieces.rest.is_empty() {
-        @has_written(old self, text, 2, bits)
-      } else {
-        pieces.rest == text and pieces.is_at_wide() and @cursor == old @cursor
-      }
-    }
-
-    decreases pieces.rest.size
-
-    if pieces.is_between_clusters() { pieces.skip(@write_in_row(pieces.rest, bits)) }
-    piece = pieces.next() else return
-    match piece {
-      :glyph(glyph) => @write_glyph(glyph, bits)
-      :tab => @cursor.column = next_tab_stop(@cursor.column, @width)
-      :line_feed => {
-        @ring[@slot(@cursor.row)].end_line()
-        @next_row()
-      }
-      :carriage_return => @cursor.column = 0
-      :invisible => {}
-    }
-  }
-}
-
-// Writes the standalone characters at the start of `text`, as far as they fit in the cursor's row.
-// Returns how many bytes they took.
-inline fn Screen.write_in_row(edit self, text: Str, bits: StyleBits) -> Size {
-  claim result <= text.size and text.is_boundary(result)
-  claim @cursor.row == old @cursor.row and @cursor.column >= old @cursor.column
-  claim @line(@cursor.row).cells[(old @cursor.column)..@cursor.column]
-    == cells_of(utf8_chars(text.bytes[..result]), bits)
-  claim if is_one_wide_character(text) {
-    if result == 0 {
-      @cursor == old @cursor
-    } else {
-      result == text.size and @has_written(old self, text, 2, bits)
-    }
-  }
-
-  (size, end) = @ring[@slot(@cursor.row)].put_text(@cursor.column, @width, text, bits)
-  @cursor.column = end
-  size
-}
-
-inline fn Screen.write_glyph(edit self, glyph: Glyph, bits: StyleBits) {
-  proved require glyph.is_safe()
-  claim @has_written(old self, glyph.text(), glyph.width(), bits)
-
-  at = @advance(glyph.width())
-  @ring[@slot(at.row)].put_glyph(at.column, glyph, bits)
-}
-
-// A character went where the cursor was, or if it didn't fit there, to the start of the next row.
-// The cursor is now just after it.
-spec fn Screen.has_written(self, before: Screen, text: [u8], width: Int, style: StyleBits) -> Bool {
-  fits = before.cursor.column + width <= @width
-  column = if fits { before.cursor.column } else { 0 }
-  row = if fits { before.cursor.row } else { min(before.cursor.row + 1, @height - 1) }
-  @cursor.row == row
-    and @cursor.column == column + width
-    and @line(@cursor.row).holds(column, text, width, style)
-    and (fits or @cursor.row == 0 or @line(@cursor.row - 1).wraps)
-}
-
 // Writes a label or a pane. Text starts at the top left of `area` and wraps inside it, as if the
 // screen were large enough, and only the cells that are on the screen are written. Returns the text
 // that didn't fit `area`. It never scrolls or moves the cursor.
@@ -217,186 +149,6 @@ pub inline fn Screen.write_in(edit self, area: Rect, text: Str, style: Style = S
 
   // An inline function's guards become its caller's, so this one only packs the style.
   @write_packed_in(area, text, styles.pack(style))
-}
-
-fn Screen.write_packed_in(edit self, area: Rect, text: Str, bits: StyleBits) -> Str {
-  from text
-
-  if area.width == 0 or area.height == 0 { return text }
-  if not (0 <= area.column < @width and 0 <= area.row < @height) {
-    // A pane that's far past an edge is just as hidden beside it, where its end can't overflow.
-    near = Rect { ..area, column: min(area.column, @width), row: min(area.row, @height) }
-    return @go_on_writing_in(near, near.column, text, bits)
-  }
-
-  // Most labels are done after this.
-  limit = min(area.column + area.width, @width)
-  (size, column) = @ring[@slot(area.row)].put_text(area.column, limit, text, bits)
-  if size == text.size { return text[text.size..] }
-  @go_on_writing_in(area, column, text[size..], bits)
-}
-
-// The text starts at `column` of the first row of `area`.
-fn Screen.go_on_writing_in(edit self, area: Rect, column: Int, text: Str, bits: StyleBits) -> Str {
-  from text
-  require area.column <= @width, area.row <= @height
-  require area.column <= column <= area.column + area.width
-
-  // Each row goes between the pane's own edges, and each but the first starts at the left one.
-  claim before fill_row(_, left, start, right, _, _) {
-    is_next_row_of(area, column, left, start, right)
-  }
-
-  claim before skip_row(left, start, right, _) { is_next_row_of(area, column, left, start, right) }
-
-  var pieces = Pieces.new(text)
-  (left, right) = (area.column, area.column + area.width)
-  for row in area.row..area.row + area.height {
-    start = if row == area.row { column } else { left }
-    size = pieces.rest.size
-    if 0 <= row < @height {
-      fill_row(edit @ring[@slot(row)], left, start, right, edit pieces, bits)
-    } else {
-      skip_row(left, start, right, edit pieces)
-    }
-
-    // What doesn't fit a whole row won't fit any of the others, however many there are.
-    if pieces.rest.is_empty() or start == left and pieces.rest.size == size { break }
-  }
-
-  pieces.rest
-}
-
-spec fn is_next_row_of(area: Rect, column: Int, left: Int, start: Int, right: Int) -> Bool {
-  is_first = fill_row never called and skip_row never called
-  left == area.column
-    and right == left + area.width
-    and start == if is_first { column } else { left }
-}
-
-// Takes pieces up to the end of a line, or until the next one doesn't fit. The pane's edges may be
-// outside the row.
-fn fill_row(
-  edit row: Row,
-  left: Int,
-  start: Int,
-  right: Int,
-  edit pieces: Pieces,
-  style: StyleBits,
-) {
-  proved require is_in_pane(left, start, right)
-  claim row.cells.size == old row.cells.size
-
-  // A wide character that doesn't fit is left whole, for the next row or for the caller.
-  spec is_too_wide = (old pieces).is_at_wide() and start + 2 > right
-  claim if is_too_wide {
-    pieces.rest == old pieces.rest and row.is_kept_outside(old row, start, start)
-  }
-
-  var column = start
-  loop {
-    invariant left <= column <= right
-    invariant if is_too_wide {
-      column == start and identical(pieces, old pieces) and identical(row, old row)
-    }
-
-    decreases pieces.rest.size
-
-    if pieces.is_between_clusters() and 0 <= column < row.cells.size {
-      (size, end) = row.put_text(column, min(right, row.cells.size), pieces.rest, style)
-      pieces.skip(size)
-      column = end
-    }
-
-    at = column
-    piece = take_piece(left, edit column, right, edit pieces) else return
-    if piece is :glyph(glyph) { put_clipped(edit row, at, glyph, style) }
-  }
-}
-
-// Takes the same pieces as `fill_row`, for a row that's off the screen.
-fn skip_row(left: Int, start: Int, right: Int, edit pieces: Pieces) {
-  proved require is_in_pane(left, start, right)
-
-  var column = start
-  while take_piece(left, edit column, right, edit pieces) is not none {
-    invariant left <= column <= right
-    decreases pieces.rest.size
-  }
-}
-
-// Takes the next piece in a row of a pane, and moves `column` past it. Returns none after a line
-// feed, or if no more text fits.
-inline fn take_piece(left: Int, edit column: Int, right: Int, edit pieces: Pieces) -> Piece? {
-  proved require is_in_pane(left, column, right)
-
-  if pieces.rest.is_empty() { return none }
-  var ahead = copy pieces
-  piece = try ahead.next()
-  if piece.width() > right - column { return none }
-  pieces = ahead
-  match piece {
-    :glyph(glyph) => column += glyph.width()
-    :tab => column = left + next_tab_stop(column - left, right - left)
-    :line_feed => return none
-    :carriage_return => column = left
-    :invisible => {}
-  }
-
-  piece
-}
-
-spec fn is_in_pane(left: Int, column: Int, right: Int) -> Bool {
-  left <= column <= right and right - left <= Size.largest()
-}
-
-// Writes as much of a glyph as is in the row. Half of a wide one is a space.
-inline fn put_clipped(edit row: Row, column: Int, glyph: Glyph, style: StyleBits) {
-  proved require glyph.is_safe()
-  claim row.cells.size == old row.cells.size
-
-  (start, end) = visible_part(column, glyph.width(), row.cells.size) else return
-  row.put_glyph(start, if end - start == glyph.width() { glyph } else { :char(' ', false) }, style)
-}
-
-const tab_width = 8
-
-fn next_tab_stop(column: Size, width: Size) -> Size { min((column + 1).round_up(tab_width), width) }
-
-// Moves the cursor past some columns that have to be in one row, and returns where they start.
-fn Screen.advance(edit self, columns: Size) -> Position {
-  require 1 <= columns <= 2
-
-  spec from = old @cursor
-  claim if from.column + columns <= @width {
-    result == from
-  } else {
-    result.column == 0
-      and result.row == min(from.row + 1, @height - 1)
-      and (result.row == 0 or @line(result.row - 1).wraps)
-  }
-
-  claim @cursor.row == result.row and @cursor.column == result.column + columns
-
-  if @cursor.column + columns > @width {
-    @ring[@slot(@cursor.row)].wrap_at(@cursor.column)
-    @next_row()
-  }
-
-  start = @cursor
-  @cursor.column += columns
-  start
-}
-
-fn Screen.next_row(edit self) {
-  @cursor.column = 0
-  if @cursor.row + 1 < @height {
-    @cursor.row += 1
-  } else {
-    // Unlike `scroll`, this lets the last row's line go on in the new one.
-    @ring[@top].clear(0)
-    @top = (@top + 1) % @height
-  }
 }
 
 // Gives each character in `area` the parts of `style` that `mask` chooses. A double-width character
@@ -558,19 +310,6 @@ pub fn each_change<E>(before: Screen, after: Screen, visit: fn(Run) fails E) fai
   }
 }
 
-// A claim can't name the calls of a closure, so it names these.
-inline fn visit_run<E>(run: Run, visit: fn(Run) fails E) fails E { visit(run) }
-
-spec fn has_visited_changes(before: Screen, after: Screen, search: Position) -> Bool {
-  every row in 0..after.height {
-    every column in 0..after.width {
-      not is_passed(column, row, search)
-        or before.agrees_at(after, column, row)
-        or any visit_run(run, _) returned _ { runs.covers(run, column, row) }
-    }
-  }
-}
-
 // What it takes to turn one frame into another. It borrows the newer one.
 pub type Patch { pub readonly runs: List<Run>, pub readonly is_resize: Bool, after: read Screen }
   claim every run in @runs { @after.is_source_of(run) }
@@ -636,98 +375,10 @@ pub fn Screen.has_size(self, width: Int, height: Int) -> Bool {
   @width == width and @height == height
 }
 
-// Finds the first run at or after `search`, and moves `search` past it.
-fn next_change(before: Screen, after: Screen, edit search: Position) -> Run? {
-  from after
-  proved require after.can_resume_at(search)
-  claim never allocates
-  claim after.can_resume_at(search)
-  claim result is none or is_passed(old search.column, old search.row, search)
-  claim if result is some(run) { after.is_source_of(run) } else { search.row >= after.height }
-  claim if result is some(run) { has_a_change(run, before, after) }
-  claim if result is some(run) {
-    search.row == run.row and search.column == run.end
-      or search.row == run.row + 1 and search.column == 0 and run.end == after.width
-  }
-
-  claim every row in 0..after.height {
-    every column in 0..after.width {
-      if is_passed(column, row, search) and not is_passed(column, row, old search) {
-        before.agrees_at(after, column, row)
-          or result is some(run) and runs.covers(run, column, row)
-      }
-    }
-  }
-
-  while search.row < after.height {
-    invariant every y in 0..after.height {
-      every x in 0..after.width {
-        if is_passed(x, y, search) and not is_passed(x, y, old search) {
-          before.agrees_at(after, x, y)
-        }
-      }
-    }
-
-    Position { column, row } = search
-    line = after.ring[after.slot(row)]
-    search = Position { column: 0, row: row + 1 }
-    if not before.has_size(after.width, after.height) { return after.row(row) }
-    if runs.next_change(before.ring[before.slot(row)], line, row, column) is some(run) {
-      search = Position { column: run.end, row }
-      return run
-    }
-  }
-
-  none
-}
-
-spec fn Screen.can_resume_at(self, search: Position) -> Bool {
-  search.column == 0 or search.row < @height and @line(search.row).is_boundary(search.column)
-}
-
-spec fn is_passed(column: Int, row: Int, search: Position) -> Bool {
-  row < search.row or row == search.row and column < search.column
-}
-
 // Two screens of one size have the same text, width and style in a cell. In the last column, they
 // also agree on whether the row wraps.
 pub spec fn Screen.agrees_at(self, other: Screen, column: Int, row: Int) -> Bool {
   @has_size(other.width, other.height)
     and 0 <= row < @height
     and @ring[@slot(row)].agrees_at(other.ring[other.slot(row)], column)
-}
-
-spec fn Screen.is_source_of(self, run: Run) -> Bool {
-  run.row < @height and runs.is_from(run, @ring[@slot(run.row)])
-}
-
-spec fn has_a_change(run: Run, before: Screen, after: Screen) -> Bool {
-  any column in run.start..run.end { not before.agrees_at(after, column, run.row) }
-}
-
-// Each cell that the search has passed is either unchanged or in a run.
-spec fn covers_changes(found: [Run], before: Screen, after: Screen, search: Position) -> Bool {
-  every row in 0..after.height {
-    every column in 0..after.width {
-      if is_passed(column, row, search) {
-        before.agrees_at(after, column, row) or is_in_a_run(found, found.size, column, row)
-      }
-    }
-  }
-}
-
-spec fn is_in_a_run(found: [Run], count: Int, column: Int, row: Int) -> Bool {
-  any i in 0..min(count, found.size) { runs.covers(found[i], column, row) }
-}
-
-// The cells in the first `count` runs are up to date, and so are those that already were.
-spec fn Screen.is_repaint_of(self, before: Screen, patch: Patch, count: Int) -> Bool {
-  every row in 0..@height {
-    every column in 0..@width {
-      was_right = not patch.is_resize and before.agrees_at(patch.after, column, row)
-      if was_right or is_in_a_run(patch.runs, count, column, row) {
-        @agrees_at(patch.after, column, row)
-      }
-    }
-  }
 }
