@@ -7,7 +7,7 @@
 import fnv
 import masks
 import ./cell { Cell, Kind, are_halves }
-import ./clusters { Clusters }
+import ./clusters { Clusters, are_alike, max_clusters, move_clusters }
 import ./pieces { Glyph }
 import ./safety { is_safe, is_safe_text, safe_texts_join }
 import ./scans {
@@ -24,8 +24,8 @@ part row/comparing, row/reading, row/restyling, row/writing, proofs/row
 // A double-width character needs two columns.
 pub const min_width = 2
 
-// A row's table holds up to two clusters for each column, and a cell has 21 bits for an index.
-pub const max_width = 1 << 20
+// A row's table holds up to two clusters for each column.
+pub const max_width = max_clusters / 2
 
 pub type Width = Int where min_width <= it <= max_width
 
@@ -43,14 +43,6 @@ pub spec fn has_no_halves(cells: [Cell]) -> Bool {
     (if cells[i].kind() == :wide { i + 1 < cells.size and are_halves(cells[i], cells[i + 1]) })
       and (if cells[i].kind() == :tail { i > 0 and are_halves(cells[i - 1], cells[i]) })
   }
-}
-
-// Whether two cells, each read with its own table, have the same text, kind and style.
-spec fn are_alike(a: Cell, a_table: Clusters, b: Cell, b_table: Clusters) -> Bool {
-  if not (a.is_cluster() and b.is_cluster()) { return a == b }
-  a.kind() == b.kind()
-    and a.style_bits() == b.style_bits()
-    and a_table.entry(a.code()) == b_table.entry(b.code())
 }
 
 pub fn Row.new(width: Width) -> Row {
@@ -107,52 +99,4 @@ pub spec fn Row.is_blank_from(self, column: Int) -> Bool {
 pub fn Row.fitting_end(self, start: Size, room: Size) -> Size {
   end = min(start + room, @line_end())
   end - Int(not @is_boundary(end))
-}
-
-// How much text the table may keep however little is in use. Ordinary clusters stay within this, so
-// redrawing them reuses the buffer.
-fn Row.spare_bytes(self) -> Size { 16 * @cells.size }
-
-// Overwriting a cell leaves its cluster in the table, so that writes don't have to look at what
-// they replace. Those are dropped here, once the table would have two entries for each column, or
-// its text has doubled since they last were.
-fn Row.make_room_for_clusters(edit self, count: Size) {
-  proved require count <= @cells.size
-  claim @clusters.count() + count <= 2 * @cells.size
-  claim @cells.size == old @cells.size
-  claim @wraps == old @wraps
-  claim every i in 0..@cells.size { @matches_at(old self, i) }
-
-  has_room = @clusters.count() + count <= 2 * @cells.size
-  if has_room and not @clusters.has_doubled(@spare_bytes()) { return }
-  var in_use = Clusters.new()
-  move_clusters(edit @cells, @clusters, edit in_use)
-  in_use.settle()
-  @clusters = in_use
-}
-
-// Points the tagged cells, which refer to `source`, at copies of their clusters in `target`.
-simd fn move_clusters(edit cells: [Cell], source: Clusters, edit target: Clusters) {
-  proved require target.count() + cells.size <= 2 * max_width
-  proved require every cell in cells { not cell.is_cluster() or cell.code() < source.count() }
-  claim target.count() <= old target.count() + cells.size
-  claim target.extends(old target)
-  claim every i in 0..cells.size { is_moved(cells[i], target, (old cells)[i], source) }
-
-  var at: Size = 0
-  while at < cells.size {
-    invariant at <= cells.size and target.count() <= old target.count() + at
-    invariant every i in 0..at { is_moved(cells[i], target, (old cells)[i], source) }
-    invariant every i in at..cells.size { cells[i] == (old cells)[i] }
-
-    at += count_untagged(cells[at..])
-    cell = cells.get(at) else return
-    cells[at] = Cell.of_cluster(target.add(source.at(cell.code())), cell.kind(), cell.style_bits())
-    at += 1
-  }
-}
-
-spec fn is_moved(cell: Cell, target: Clusters, original: Cell, source: Clusters) -> Bool {
-  are_alike(cell, target, original, source)
-    and (not cell.is_cluster() or cell.code() < target.count())
 }

@@ -94,7 +94,7 @@ fn Row.put_cluster(edit self, column: Size, cluster: Str, is_wide: Bool, style: 
   claim @holds(column, cluster, 1 + Int(is_wide), style)
   claim @is_kept_outside(old self, column, column + 1 + Int(is_wide))
 
-  @make_room_for_clusters(1)
+  @clusters.make_room(1, edit @cells)
   index = @clusters.add(cluster)
   @put(column, Cell.of_cluster(index, first_kind(is_wide), style))
 }
@@ -126,7 +126,7 @@ pub fn Row.clear(edit self, style: StyleBits) {
 
   @cells.fill(Cell.blank(style))
   @wraps = false
-  @clusters.clear(@spare_bytes())
+  @clusters.clear(@cells.size)
 }
 
 pub fn Row.erase(edit self, start: Size, end: Size, style: StyleBits) {
@@ -180,9 +180,11 @@ pub fn Row.copy_from(edit self, column: Size, source: Row, start: Size, end: Siz
 
   count = end - start
   if count == @cells.size {
-    @clusters.clear(@spare_bytes())
+    // None of the row's clusters will be in use, so they all go at once. `make_room` would keep
+    // them, or spend time copying them, and a painter copies whole rows at every change.
+    @clusters.clear(@cells.size)
   } else {
-    @make_room_for_clusters(count)
+    @clusters.make_room(count, edit @cells)
     @cut_around(column, column + count)
   }
 
