@@ -302,7 +302,7 @@ pub fn each_change<E>(before: Screen, after: Screen, visit: fn(Run) fails E) fai
   }
 
   var search = Position { column: 0, row: 0 }
-  while next_change(before, after, edit search) is some(run) {
+  while next_run(before, after, edit search) is some(run) {
     invariant has_visited_changes(before, after, search)
     decreases (after.height - search.row, after.width - search.column)
 
@@ -327,7 +327,7 @@ pub fn diff(before: Screen, after: Screen) -> Patch {
   claim every run in result.runs { has_a_change(run, before, after) }
 
   var found = List<Run>(), search = Position { column: 0, row: 0 }
-  while next_change(before, after, edit search) is some(run) {
+  while next_run(before, after, edit search) is some(run) {
     invariant covers_changes(found, before, after, search)
     decreases (after.height - search.row, after.width - search.column)
 
@@ -367,7 +367,7 @@ Screen is Equal {
     claim terminates
 
     var search = Position { column: 0, row: 0 }
-    @cursor == other.cursor and next_change(self, other, edit search) is none
+    @cursor == other.cursor and next_run(self, other, edit search) is none
   }
 }
 

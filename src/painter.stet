@@ -7,7 +7,7 @@ import ./colors { Colors, map_style }
 import ./geometry { Position }
 import ./pen { Pen, add_title, title_command }
 import ./printing { print_cells }
-import ./row { Row, Width, min_width }
+import ./row { Row, Width, min_width, next_changed_range }
 import ./run as runs
 import ./style { Mask, pack, pack_mask }
 import ./title { Title }
@@ -137,7 +137,7 @@ fn Painter.is_up_to_date(self, frame: Screen, hide_cursor: Bool) -> Bool {
   if not frame.has_size(@width, @lines.size) { return false }
   if @pen.place != cursor_of(frame) or @pen.is_visible == hide_cursor { return false }
   for row, given in @given {
-    if row_of(frame, row).next_change(given, 0) is not none { return false }
+    if next_changed_range(given, row_of(frame, row), 0) is not none { return false }
   }
 
   true
@@ -188,7 +188,7 @@ fn Painter.receive(edit self, frame: Screen) {
 
   for row in 0..frame.height {
     source = row_of(frame, row)
-    if source.next_change(@given[row], 0) is none { continue }
+    if next_changed_range(@given[row], source, 0) is none { continue }
     @given[row].repaint(source, 0, @width)
     @lines[row].want(source, @colors)
   }
@@ -229,7 +229,7 @@ fn paint_row(before: Row, after: Row, row: Size, edit pen: Pen, edit out: Text) 
 
   spaces_start = start_of_blanks(after)
   var painted = 0
-  while after.next_change(before, painted) is some((start, end)) {
+  while next_changed_range(before, after, painted) is some((start, end)) {
     invariant after.is_boundary(painted)
     decreases after.cells.size - painted
 

@@ -1,6 +1,6 @@
 // The unit in which changes between frames are reported.
 
-import ./row { Row, text_is_safe, texts_join }
+import ./row { Row, next_changed_range, text_is_safe, texts_join }
 import ./safety { is_safe_text }
 import ./style { Style }
 
@@ -75,11 +75,11 @@ spec fn Run.is_visited_up_to(self, limit: Int) -> Bool {
 }
 
 // Returns the first run in which `after` differs from `before`, at `column` or to the right of it.
-pub fn next_change(before: Row, after: Row, row: Size, column: Size) -> Run? {
+pub fn next_in_row(before: Row, after: Row, row: Size, column: Size) -> Run? {
   from after
   require before.cells.size == after.cells.size, after.is_boundary(column)
 
-  (start, end) = try after.next_change(before, column)
+  (start, end) = try next_changed_range(before, after, column)
   Run { row, start, end, source: after }
 }
 

@@ -12,34 +12,38 @@ pub spec fn Row.agrees_at(self, other: Row, column: Int) -> Bool {
   @matches_at(other, column) and (column + 1 < @cells.size or @wraps == other.wraps)
 }
 
-// Returns the first range of characters that differ from `before`, at `column` or to the right of
-// it. Whether the row wraps counts as a part of its last character.
-pub simd fn Row.next_change(self, before: Row, column: Size) -> (Size, Size)? {
-  require before.cells.size == @cells.size, column <= @cells.size
+// Returns the first range of characters in which `after` differs from `before`, at `column` or to
+// the right of it. Whether a row wraps counts as a part of its last character.
+pub simd fn next_changed_range(before: Row, after: Row, column: Size) -> (Size, Size)? {
+  require before.cells.size == after.cells.size, column <= after.cells.size
   claim if result is some((start, end)) {
-    start < end and @is_boundary(start) and @is_boundary(end)
+    start < end and after.is_boundary(start) and after.is_boundary(end)
   }
 
   claim if result is some((_, end)) { column < end }
-  claim if result is some((start, _)) and @is_boundary(column) { column <= start }
+  claim if result is some((start, _)) and after.is_boundary(column) { column <= start }
   claim if result is some((start, end)) {
-    any i in start..end { not before.agrees_at(self, i) }
+    any i in start..end { not before.agrees_at(after, i) }
   }
 
-  claim every i in column..(if result is some((start, _)) { start } else { @cells.size }) {
-    before.agrees_at(self, i)
+  claim every i in column..(if result is some((start, _)) { start } else { after.cells.size }) {
+    before.agrees_at(after, i)
   }
 
-  width = @cells.size
+  width = after.cells.size
   if column == width { return none }
-  limit = if @wraps == before.wraps { width } else { @whole_characters(width - 1, width).0 }
+  limit = if after.wraps == before.wraps {
+    width
+  } else {
+    after.whole_characters(width - 1, width).0
+  }
 
   var start = column
   while start < limit {
     decreases limit - start
 
-    start += count_certainly_same(@cells[start..limit], before.cells[start..limit])
-    if start == limit or not @has_same_cell(before, start) { break }
+    start += count_certainly_same(after.cells[start..limit], before.cells[start..limit])
+    if start == limit or not after.has_same_cell(before, start) { break }
     start += 1
   }
 
@@ -48,12 +52,15 @@ pub simd fn Row.next_change(self, before: Row, column: Size) -> (Size, Size)? {
   while end < width {
     decreases width - end
 
-    end += count_certainly_different(@cells[end..], before.cells[end..])
-    if end == width or end < limit and @has_same_cell(before, end) and @is_boundary(end) { break }
+    end += count_certainly_different(after.cells[end..], before.cells[end..])
+    if end == width or end < limit and after.has_same_cell(before, end) and after.is_boundary(end) {
+      break
+    }
+
     end += 1
   }
 
-  @whole_characters(start, end)
+  after.whole_characters(start, end)
 }
 
 // Rows with the same cells have the same digest, and others seldom do.

@@ -203,7 +203,7 @@ pub spec fn Row.has_copy(self, column: Int, source: Row, start: Int, end: Int) -
     }
 }
 
-// Copies a range that `next_change` found.
+// Copies a range that `next_changed_range` found.
 pub fn Row.repaint(edit self, source: Row, start: Size, end: Size) {
   require start <= end <= @cells.size, source.is_boundary(start), source.is_boundary(end)
   claim @cells.size == old @cells.size

@@ -3,7 +3,7 @@
 part of cellgrid
 
 // Finds the first run at or after `search`, and moves `search` past it.
-fn next_change(before: Screen, after: Screen, edit search: Position) -> Run? {
+fn next_run(before: Screen, after: Screen, edit search: Position) -> Run? {
   from after
   proved require after.can_resume_at(search)
   claim never allocates
@@ -38,7 +38,7 @@ fn next_change(before: Screen, after: Screen, edit search: Position) -> Run? {
     line = after.ring[after.slot(row)]
     search = Position { column: 0, row: row + 1 }
     if not before.has_size(after.width, after.height) { return after.row(row) }
-    if runs.next_change(before.ring[before.slot(row)], line, row, column) is some(run) {
+    if runs.next_in_row(before.ring[before.slot(row)], line, row, column) is some(run) {
       search = Position { column: run.end, row }
       return run
     }
