@@ -19,7 +19,7 @@ None.
 13. The next paint sends my title once, and no later paint sends it until it changes or I tell the painter to forget.
 14. Whether a band is scrolled depends on what the two frames show, and not on what was drawn or painted before them.
 15. Memory follows the text that my rows hold, and not how often I've overwritten or painted it. A screen or a painter keeps no more than a few times the most text that each of its rows has held at once, and a cluster is kept whole however long it is.
-16. A terminal that draws a double-width emoji or symbol too narrow, or a cluster piece by piece, still shows every other cell of my frame.
+16. A terminal that draws a double-width emoji or symbol too narrow, or a cluster one code point at a time, still shows every other cell of my frame.
 
 ## Other rules
 - Widths are those of Stet's `unicode.display_width`. Characters of ambiguous width take one column.
@@ -28,7 +28,7 @@ None.
 - Any other control character is shown as U+FFFD. So are the line and paragraph separators, and U+10FE80 to U+10FEFF, which stand for bad bytes in Stet's file names.
 - An invisible character that's no part of a cluster, such as a zero-width space or a direction mark, is left out.
 - Clusters aren't joined across two writes. An accent with no letter before it takes a cell, on a no-break space.
-- A piece of an emoji, such as a lone skin tone or flag letter, or a picture that ends in a joiner, reads back with a zero-width space, on the side where a terminal would join it to another cell.
+- A part of an emoji, such as a lone skin tone or flag letter, or a picture that ends in a joiner, reads back with a zero-width space, on the side where a terminal would join it to another cell.
 - A cell that ends in a prefix letter, such as U+0D4E, reads back with a zero-width space after it, even where that parts a split syllable.
 - A cluster of more than two columns, as some Indic syllables are, is split before each character that has a width, but never inside a flag or another emoji. An emoji joins at most four pictures.
 - Overwriting or erasing half of a double-width character turns the other half into a space, in the style that it had.
@@ -46,9 +46,9 @@ None.
 - `forget` leaves the terminal's other modes, such as its character set and insert mode, for me to reset.
 - In tmux, a joiner that ends a cell can take a character from another cell, as in Sinhala. That's a known limit of rule 11.
 - Other paints send what changed, and may print a few unchanged cells where that's shorter than moving past them. A change that the terminal can't show sends nothing: whether a row wraps, or a color that my setting maps to the same one.
-- The default spaces that end a row are erased, and not printed, however few they are. Spaces count as default if my color setting makes them so. The exception is those that a cluster's pieces could cover.
-- After a cluster is printed, the cells that its pieces would cover one by one are printed again, even if they haven't changed. A terminal that draws it in pieces then loses those that don't fit its own cells, such as a skin tone.
-- After a cell with more than one code point, or a double-width symbol as README.md defines it, the cursor is placed outright before anything more is printed or erased. If it's double-width, its two cells are first printed as spaces in its style. So a cluster shows whole whatever it's painted over. Wrapping is off while a cluster is printed whose pieces wouldn't fit the row one by one.
+- The default spaces that end a row are erased, and not printed, however few they are. Spaces count as default if my color setting makes them so. The exception is those that a cluster's code points could cover.
+- After a cluster is printed, the cells that its code points would cover one by one are printed again, even if they haven't changed. A terminal that draws it that way then loses those that don't fit its own cells, such as a skin tone.
+- After a cell with more than one code point, or a double-width symbol as README.md defines it, the cursor is placed outright before anything more is printed or erased. If it's double-width, its two cells are first printed as spaces in its style. So a cluster shows whole whatever it's painted over. Wrapping is off while a cluster is printed whose code points wouldn't fit the row one by one.
 - A band of whole rows that has moved is scrolled, and so is each of several that don't overlap, within the limits that README.md gives. A paint takes time roughly in proportion to the frame's cells.
 - The cursor is hidden while cells are painted or scrolled, but not just to move it. A paint leaves the default style, no scroll region, and the cursor at the frame's, or on the last column if the frame's is past that. It's then visible, unless I ask that paint to leave it hidden.
 - In full color an RGB color is sent as its `rgb24`. In 256 colors it's the nearest to that of xterm's entries 16 to 255, by the sum of squared differences, and the lowest on a tie. Both keep an indexed color. With no colors, every color is the default. All three send the eight styles.

@@ -24,7 +24,7 @@ pub fn count_changes(before: Screen, after: Screen) -> Int {
   count
 }
 
-// A painter is given each cell that changed, and nothing in a row that didn't.
+// The caller's closure is given each cell that changed, and nothing in a row that didn't.
 pub fn is_repainted(before: Screen, after: Screen, column: Size, row: Size) -> Bool {
   require column < after.width, row < after.height
   claim never panics
@@ -50,7 +50,7 @@ pub fn is_repainted(before: Screen, after: Screen, column: Size, row: Size) -> B
   is_given
 }
 
-// A painter that reads a run span by span gets all of its text, once and in order.
+// A caller that reads a run span by span gets all of its text, once and in order.
 pub fn read_by_spans(run: Run) -> Text {
   claim never panics
   claim terminates

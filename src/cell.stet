@@ -50,6 +50,9 @@ pub fn Cell.of_cluster(index: Code, kind: Kind, style: StyleBits) -> Cell {
 
 pub fn Cell.blank(style: StyleBits) -> Cell { Cell.of_char(' ', :narrow, style) }
 
+// What a terminal's cell holds once it's erased. Any other blank cell has to be printed.
+pub const default_space = Cell.blank(0)
+
 // Returns the cell that follows this one if it's wide.
 pub fn Cell.tail(self) -> Cell { Cell.of_char(' ', :tail, @style_bits()) }
 

@@ -2,7 +2,7 @@
 
 import ../cellgrid { Screen }
 import ./bands { Band, find_moved }
-import ./cell { Cell }
+import ./cell { default_space }
 import ./colors { Colors, map_style }
 import ./geometry { Position }
 import ./pen { Pen, add_title, title_command }
@@ -227,7 +227,7 @@ fn recolor(edit row: Row, colors: Colors) {
 fn paint_row(before: Row, after: Row, row: Size, edit pen: Pen, edit out: Text) {
   require before.cells.size == after.cells.size
 
-  spaces_start = start_of_blanks(after)
+  spaces_start = start_of_default_spaces(after)
   var painted = 0
   while next_changed_range(before, after, painted) is some((start, end)) {
     invariant after.is_boundary(painted)
@@ -243,6 +243,6 @@ fn paint_row(before: Row, after: Row, row: Size, edit pen: Pen, edit out: Text) 
 }
 
 // Returns the column from which a row has only default spaces.
-fn start_of_blanks(row: Row) -> Size {
-  if row.cells.find_last_where(cell => cell != Cell.blank(0)) is some(last) { last + 1 } else { 0 }
+fn start_of_default_spaces(row: Row) -> Size {
+  if row.cells.find_last_where(cell => cell != default_space) is some(last) { last + 1 } else { 0 }
 }

@@ -1,23 +1,25 @@
-// Splits text into the pieces that go in cells, and decides how wide each is.
+// Splits text into pieces, which are glyphs, tabs and line ends, and decides how wide each is.
 
 import unicode
 import ./safety { is_safe, is_safe_text, one_more_is_safe, printable_is_safe }
 import ./standalone { is_break, read_char, standalone_width }
 import ./utf8 { code_at, one_char }
 
+// What goes in one cell, or in two if it's double-width. The last two cases would join the text of
+// the cell beside them, and have to be kept apart from it.
 pub type Glyph =
   | char(Char, Bool)  // The Bool says that it's double-width.
   | cluster(Str, Bool)
-  | lone_marks(Str)       // Accents with no letter before them, which take one column.
-  | prefix(Str, Bool)     // A prefix letter or an emoji's start, to be kept from the next cell.
-  | emoji_end(Str, Bool)  // An emoji's end, to be kept from the cell before it.
+  | lone_marks(Str)  // Accents with no letter before them, which take one column.
+  | joins_next(Str, Bool)  // It ends in a prefix letter, a lone flag letter or an emoji's joiner.
+  | joins_previous(Str, Bool)  // It starts with a skin tone or an emoji selector.
 
 pub type Piece = glyph(Glyph) | tab | line_feed | carriage_return | invisible
 
 pub fn Glyph.width(self) -> Size {
   match self {
     :char(_, is_wide) | :cluster(_, is_wide) => 1 + Int(is_wide)
-    :prefix(_, is_wide) | :emoji_end(_, is_wide) => 1 + Int(is_wide)
+    :joins_next(_, is_wide) | :joins_previous(_, is_wide) => 1 + Int(is_wide)
     :lone_marks(_) => 1
   }
 }
@@ -28,14 +30,14 @@ pub spec fn Glyph.text(self) -> [u8] {
     :char(char, _) => utf8_of(Int(char))
     :cluster(cluster, _) => cluster.bytes
     :lone_marks(marks) => "\u{a0}".bytes + marks.bytes
-    :prefix(text, _) => text.bytes + "\u{200b}".bytes
-    :emoji_end(text, _) => "\u{200b}".bytes + text.bytes
+    :joins_next(text, _) => text.bytes + "\u{200b}".bytes
+    :joins_previous(text, _) => "\u{200b}".bytes + text.bytes
   }
 }
 
 // A glyph is the text that it was made from, unless that had to be replaced or given a space.
 spec fn Glyph.stands_for(self, source: [u8]) -> Bool {
-  if self is :lone_marks(text) | :prefix(text, _) | :emoji_end(text, _) {
+  if self is :lone_marks(text) | :joins_next(text, _) | :joins_previous(text, _) {
     return text.bytes == source
   }
 
@@ -46,7 +48,7 @@ pub spec fn Glyph.is_safe(self) -> Bool {
   match self {
     :char(char, _) => is_safe(Int(char))
     :cluster(text, _) | :lone_marks(text) => is_safe_text(text)
-    :prefix(text, _) | :emoji_end(text, _) => is_safe_text(text)
+    :joins_next(text, _) | :joins_previous(text, _) => is_safe_text(text)
   }
 }
 
@@ -181,13 +183,13 @@ fn cluster_piece(cluster: Str, width: Int) -> Piece {
 
   proof printable_is_safe(cluster)
   if width == 0 { return :glyph(:lone_marks(cluster)) }
-  if could_end_emoji(cluster) { return :glyph(:emoji_end(cluster, width == 2)) }
-  if could_join_next(cluster) { return :glyph(:prefix(cluster, width == 2)) }
+  if could_join_previous(cluster) { return :glyph(:joins_previous(cluster, width == 2)) }
+  if could_join_next(cluster) { return :glyph(:joins_next(cluster, width == 2)) }
   :glyph(glyph_of(cluster, width))
 }
 
 // An emoji selector or a skin tone changes the picture before it.
-fn could_end_emoji(cluster: Str) -> Bool {
+fn could_join_previous(cluster: Str) -> Bool {
   cluster.chars.first() is some('\u{fe0f}' | '\u{1f3fb}'..='\u{1f3ff}')
 }
 

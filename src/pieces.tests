@@ -23,7 +23,7 @@ test "an emoji of several characters is one wide cluster" {
 test "a cluster of more than two columns is split, and keeps its width" {
   expect split("क्षि!")
     == [:glyph(:cluster("क्", false)), narrow('ष'), narrow('\u{93f}'), narrow('!')]
-  expect split("a🏽") == [narrow('a'), :glyph(:emoji_end("🏽", true))]
+  expect split("a🏽") == [narrow('a'), :glyph(:joins_previous("🏽", true))]
 }
 
 test "an accent with no letter is kept" {
@@ -43,7 +43,9 @@ test "no piece is unsafe to print, and each is as wide as it says" (text: Text) 
     (shown, width) = match piece {
       :glyph(:char(char, is_wide)) => ("{char}", 1 + Int(is_wide))
       :glyph(
-        :cluster(cluster, is_wide) | :prefix(cluster, is_wide) | :emoji_end(cluster, is_wide)
+        :cluster(cluster, is_wide)
+          | :joins_next(cluster, is_wide)
+          | :joins_previous(cluster, is_wide)
       ) => ("{cluster}", 1 + Int(is_wide))
       :glyph(:lone_marks(marks)) => (" {marks}", 1)
       else => continue

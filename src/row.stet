@@ -87,6 +87,7 @@ pub fn Row.text_end(self) -> Size {
   if @cells.find_last_where(cell => not cell.is_space()) is some(last) { last + 1 } else { 0 }
 }
 
+// A blank cell shows no text. It's a space or a gap, in any style.
 spec fn is_blank(cell: Cell) -> Bool {
   cell.kind() == :gap or cell.kind() != :tail and not cell.is_cluster() and cell.code() == ' '
 }

@@ -50,7 +50,7 @@ fn Painter.scroll_together(edit self, bands: [Band], edit out: Text) {
   }
 }
 
-// Returns the rows that scrolling the bands leaves blank.
+// Returns the rows that scrolling the bands leaves erased.
 fn opened_rows(bands: [Band], height: Size) -> List<Size> {
   proved require are_moves(bands, height)
   claim every row in result { row < height }
@@ -75,13 +75,13 @@ fn saves_bytes(bands: [Band], opened: [Size], lines: [Line]) -> Bool {
     in_place += lines[row].cost_in_place()
   }
 
-  for row in opened { scrolled += lines[row].cost_from_blank() }
+  for row in opened { scrolled += lines[row].cost_once_erased() }
   scrolled < in_place
 }
 
 simd fn Line.cost_in_place(self) -> Size {
   if @shown_digest == @wanted_digest { return 0 }
-  end = start_of_blanks(@wanted)
+  end = start_of_default_spaces(@wanted)
   move_cost
     + if @wanted.can_compare_words(@shown) {
       printing_cost(end, column => @wanted.cells[column] != @shown.cells[column])
@@ -90,10 +90,10 @@ simd fn Line.cost_in_place(self) -> Size {
     }
 }
 
-simd fn Line.cost_from_blank(self) -> Size {
-  end = start_of_blanks(@wanted)
+simd fn Line.cost_once_erased(self) -> Size {
+  end = start_of_default_spaces(@wanted)
   if end == 0 { return 0 }
-  move_cost + printing_cost(end, column => @wanted.cells[column] != Cell.blank(0))
+  move_cost + printing_cost(end, column => @wanted.cells[column] != default_space)
 }
 
 // Counts a byte for each cell before `end` that's wrong, and for the cell after it, since that has

@@ -23,7 +23,7 @@ table is_standalone(code: Int) -> Bool {
   0x2010..=0x2027   => true  // Dashes and quotes
   0x2030..=0x205f   => true  // More punctuation
   0x2070..=0x20cf   => true  // Superscripts and currencies
-  0x2100..=0x2bff   => true  // Arrows, boxes, blocks, Braille and other symbols
+  0x2100..=0x2bff   => true  // Arrows, boxes, blocks, Braille and other signs
   0x2e80..=0x3029   => true  // CJK radicals and punctuation
   0x3030..=0x3098   => true  // Hiragana
   0x309b..=0xa4ff   => true  // Katakana and Han
@@ -195,7 +195,7 @@ pub inline fn put_standalone(
     }
 
     if lead == 0xe2 and has_room and at + 24 <= text.size {
-      codes = eight_symbols(text[at..at + 24])
+      codes = decode_eight(text[at..at + 24])
       drawn = count_drawing(codes)
       if drawn == 8 and column + 8 <= limit and is_break(text, at + 24) {
         put_eight(edit cells, column, codes, style)
@@ -309,23 +309,23 @@ inline fn count_printable(bytes: u64) -> Int {
 }
 
 // Where each byte of eight words comes from, in two overlapping halves of 24 bytes.
-const symbol_bytes: [u8; 32] = [
+const byte_sources: [u8; 32] = [
   0, 1, 2, 2, 3, 4, 5, 5, 6, 7, 8, 8, 9, 10, 11, 11,
   20, 21, 22, 22, 23, 24, 25, 25, 26, 27, 28, 28, 29, 30, 31, 31,
 ]
 
 // Decodes eight characters, on the guess that each takes three bytes. The first for which that's
 // wrong gets a code above 0xffff.
-inline fn eight_symbols(text: [u8]) -> [u32; 8] {
+inline fn decode_eight(text: [u8]) -> [u32; 8] {
   require text.size == 24
   claim every k in 0..8 {
-    if result[k] <= 0xffff { is_symbol_at(text, 3 * k, result[k]) }
+    if result[k] <= 0xffff { is_three_byte_char_at(text, 3 * k, result[k]) }
   }
 
   var bytes = [u8(0); 32], spread = [u8(0); 32], codes = [u32(0); 8]
   for k in 0..16 { bytes[k] = text[k] }
   for k in 0..16 { bytes[16 + k] = text[8 + k] }
-  for k in 0..32 { spread[k] = bytes[symbol_bytes[k]] }
+  for k in 0..32 { spread[k] = bytes[byte_sources[k]] }
   for k in 0..8 {
     word = spread.load_le32(4 * k)
     codes[k] = (((word & 0xff) ^ 0xe0) << 12) | ((word >> 2) & 0xfc0) | ((word >> 16) & 63)
@@ -335,7 +335,7 @@ inline fn eight_symbols(text: [u8]) -> [u32; 8] {
 }
 
 // Three bytes of UTF-8 that start at `at` stand for `code`.
-spec fn is_symbol_at(text: [u8], at: Int, code: Int) -> Bool {
+spec fn is_three_byte_char_at(text: [u8], at: Int, code: Int) -> Bool {
   0 <= at <= text.size - 3
     and 0xe0 <= text[at] < 0xf0
     and code == (Int(text[at]) - 0xe0) * 4096 + Int(text[at + 1]) % 64 * 64 + Int(text[at + 2]) % 64

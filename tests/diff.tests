@@ -62,13 +62,13 @@ test "a run splits into spans of one style" {
 
 data Closed {}
 
-test "a painter that fails isn't called again, and its caller gets the failure" {
-  var after = written(8, 2, "ab"), painted = ""
+test "a closure that fails isn't called again, and its caller gets the failure" {
+  var after = written(8, 2, "ab"), visited = ""
   after.write("cd ef\ngh", Style { bold: true })
   expect each_change(Screen.new(8, 2), after, run => run.each_span((span, _) => {
-    span.add_text(edit painted)
-    if painted.size > 0 { fail Closed {} }
+    span.add_text(edit visited)
+    if visited.size > 0 { fail Closed {} }
   })) fails Closed {}
 
-  expect painted == "ab"
+  expect visited == "ab"
 }

@@ -113,7 +113,7 @@ test "a skin tone that's drawn by itself doesn't stay on its neighbors" {
   }
 }
 
-test "a piece that reaches one cell too far isn't left in half by erasing the rest of the row" {
+test "a code point that reaches one cell too far isn't left in half by erasing the rest of the row" {
   var session = splitting_clusters(8)
   session.terminal.quirks.erases_halves = true
   for text in ["abcdef", "☝🏽"] { session.paint(written(8, 1, text)) }
@@ -144,7 +144,7 @@ test "a terminal that gives a cluster more columns doesn't wrap it" {
 }
 
 // Some terminals would put the accent on the letter before, if wrapping were off.
-test "wrapping stays on for a cluster whose pieces fit" {
+test "wrapping stays on for a cluster whose code points fit" {
   frame = written(4, 1, each("abce\u{301}", "👩\u{200d}🚀", "ab🇫🇷"))
   var session = Session.new(frame, :default_background)
   expect not session.paint(frame).contains("?7")

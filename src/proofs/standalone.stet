@@ -39,7 +39,7 @@ proof fn more_drawing(
 ) {
   require job.has_reached(earlier, at, column), 0 < 3 * codes.size <= job.text.size - at
   require every k, code in codes {
-    is_drawing(code) and is_symbol_at(job.text, at + 3 * k, code)
+    is_drawing(code) and is_three_byte_char_at(job.text, at + 3 * k, code)
   }
 
   require is_same_outside(cells, earlier, column, column + codes.size)
@@ -47,7 +47,7 @@ proof fn more_drawing(
   claim job.has_reached(cells, at + 3 * codes.size, column + codes.size)
 
   spec next = at + 3 * codes.size
-  symbol_chars(job.text, at, codes)
+  three_byte_chars(job.text, at, codes)
   narrow_is_typeset(cells, earlier, column, utf8_chars(job.text[at..next]), job.style)
   more_text(job, earlier, cells, at, column, next, column + codes.size)
 }
@@ -154,9 +154,9 @@ proof fn ascii_chars(text: [u8], at: Int, count: Int) {
   }
 }
 
-proof fn symbol_chars(text: [u8], at: Int, codes: [u32]) {
+proof fn three_byte_chars(text: [u8], at: Int, codes: [u32]) {
   require is_utf8(text), text.is_boundary(at), 3 * codes.size <= text.size - at
-  require every k, code in codes { is_symbol_at(text, at + 3 * k, code) }
+  require every k, code in codes { is_three_byte_char_at(text, at + 3 * k, code) }
 
   spec chars = utf8_chars(text[at..at + 3 * codes.size])
   claim text.is_boundary(at + 3 * codes.size)
@@ -166,7 +166,7 @@ proof fn symbol_chars(text: [u8], at: Int, codes: [u32]) {
 
   if codes.size > 0 {
     spec last = codes.size - 1
-    symbol_chars(text, at, codes[..last])
+    three_byte_chars(text, at, codes[..last])
     next_char(text, at, at + 3 * last)
   }
 }

@@ -74,8 +74,8 @@ pub fn Row.put_glyph(edit self, column: Size, glyph: Glyph, style: StyleBits) {
     // Unicode's way to show an accent by itself is to put it on a no-break space.
     :lone_marks(marks) => @put_cluster(column, "\u{a0}{marks}", false, style)
     // And its way to keep apart what would join is a zero-width space.
-    :prefix(text, is_wide) => @put_cluster(column, "{text}\u{200b}", is_wide, style)
-    :emoji_end(text, is_wide) => @put_cluster(column, "\u{200b}{text}", is_wide, style)
+    :joins_next(text, is_wide) => @put_cluster(column, "{text}\u{200b}", is_wide, style)
+    :joins_previous(text, is_wide) => @put_cluster(column, "\u{200b}{text}", is_wide, style)
   }
 }
 
