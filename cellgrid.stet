@@ -93,6 +93,14 @@ spec fn Screen.line(self, row: Int) -> Row {
   @ring[@slot(row)]
 }
 
+// Lends a row to the package's other modules. Callers get a `Run` from `row` instead.
+internal fn Screen.stored_row(self, row: Size) -> read Row {
+  require row < @height
+  claim result.cells.size == @width
+
+  @ring[@slot(row)]
+}
+
 // Returns the character that covers a cell, or none if the cell is off the screen.
 pub fn Screen.character_at(self, column: Int, row: Int) -> Character? {
   claim never panics

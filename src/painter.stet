@@ -8,44 +8,48 @@ import ./geometry { Position }
 import ./pen { Pen, add_title, title_command }
 import ./printing { print_cells }
 import ./row { Row, Width, min_width, next_changed_range }
-import ./run as runs
 import ./style { Mask, pack, pack_mask }
 import ./title { Title }
 
 part scrolling
 
-// Keeps track of what one terminal shows. `given` has the rows of the latest frame. There are none,
-// and no lines, while nothing is known of the terminal.
+// Keeps track of what one terminal shows. It has no lines while nothing is known of the terminal.
 pub type Painter {
   colors: Colors,
   width: Width,
-  given: List<Row>,
   lines: List<Line>,
   pen: Pen,
   title: Title? = none,
   sent_title: Title? = none,
 }
   claim @title is not none or @sent_title is none
-  claim @given.size == @lines.size
-  claim every row in @given { row.cells.size == @width }
   claim every line in @lines { line.has_width(@width) }
 
-// One row of the terminal. `wanted` is just what a terminal can show of the frame's row. `shown`
-// only differs from that during a paint, and then the line `is_changed`.
+// One row of the terminal, in three copies:
+//
+// - `given` is the row of the latest frame. It's kept to tell quickly that a row hasn't changed.
+// - `wanted` is what a terminal can show of that, with its colors mapped and no mark of wrapping.
+// - `shown` is what the terminal has. It only differs from `wanted` during a paint.
+//
+// `needs_painting` says that those two may differ, and the cells then have to be compared.
 type Line {
+  given: Row,
   wanted: Row,
   wanted_digest: u64,
   shown: Row,
   shown_digest: u64,
-  is_changed: Bool = false,
+  needs_painting: Bool = false,
 }
 
 spec fn Line.has_width(self, width: Int) -> Bool {
-  @wanted.cells.size == width and @shown.cells.size == width
+  @given.cells.size == width and @wanted.cells.size == width and @shown.cells.size == width
 }
 
+// Two different rows may have one digest. So this can choose what to scroll, but not what to paint.
+fn Line.looks_different(self) -> Bool { @shown_digest != @wanted_digest }
+
 pub fn Painter.new(colors: Colors = :full) -> Painter {
-  Painter { colors, width: min_width, given: [], lines: [], pen: Pen.new() }
+  Painter { colors, width: min_width, lines: [], pen: Pen.new() }
 }
 
 // Makes the next paint reset the terminal's contents, style, cursor and scroll region. Call it
@@ -53,13 +57,8 @@ pub fn Painter.new(colors: Colors = :full) -> Painter {
 pub fn Painter.forget(edit self) {
   claim @title == old @title and @is_title_due() == (@title is not none)
 
-  @forget_cells()
-  @sent_title = none
-}
-
-fn Painter.forget_cells(edit self) {
-  @given.clear()
   @lines.clear()
+  @sent_title = none
 }
 
 // Has the next paint set the window's title, unless this is the one that was last sent. Characters
@@ -113,21 +112,14 @@ fn Painter.send_title(edit self, edit out: Text) {
 
 // The latest paint was of a frame with the same cells, and left the cursor as this one would.
 spec fn Painter.has_painted(self, frame: Screen, hide_cursor: Bool) -> Bool {
-  frame.has_size(@width, @given.size)
+  frame.has_size(@width, @lines.size)
     and @pen.place == cursor_of(frame)
     and @pen.is_visible != hide_cursor
-    and every row in 0..@given.size { are_same(@given[row], row_of(frame, row)) }
+    and every row in 0..@lines.size { are_same(@lines[row].given, frame.stored_row(row)) }
 }
 
 spec fn are_same(a: Row, b: Row) -> Bool {
   every column in 0..b.cells.size { a.agrees_at(b, column) }
-}
-
-fn row_of(frame: Screen, row: Size) -> read Row {
-  require row < frame.height
-  claim result.cells.size == frame.width
-
-  runs.source_of(frame.row(row))
 }
 
 fn Painter.is_up_to_date(self, frame: Screen, hide_cursor: Bool) -> Bool {
@@ -136,8 +128,8 @@ fn Painter.is_up_to_date(self, frame: Screen, hide_cursor: Bool) -> Bool {
 
   if not frame.has_size(@width, @lines.size) { return false }
   if @pen.place != cursor_of(frame) or @pen.is_visible == hide_cursor { return false }
-  for row, given in @given {
-    if next_changed_range(given, row_of(frame, row), 0) is not none { return false }
+  for row, line in @lines {
+    if next_changed_range(line.given, frame.stored_row(row), 0) is not none { return false }
   }
 
   true
@@ -149,18 +141,19 @@ fn Painter.send_changes(edit self, frame: Screen, hide_cursor: Bool, edit out: T
   if not frame.has_size(@width, @lines.size) { @start_afresh(frame, edit out) }
   @receive(frame)
 
-  // A move changes how at least two rows look.
-  if @lines.count(line => line.shown_digest != line.wanted_digest) >= 2 { @scroll(edit out) }
+  // A move changes how at least two rows look. `needs_painting` would also count a row whose change
+  // can't be seen, such as starting to wrap, and scrolling has to depend on just what's shown.
+  if @lines.count(line => line.looks_different()) >= 2 { @scroll(edit out) }
   @paint_lines(edit out)
   @pen.rest_at(cursor_of(frame), not hide_cursor, edit out)
 }
 
 fn Painter.paint_lines(edit self, edit out: Text) {
   for row, edit line in @lines {
-    if not line.is_changed { continue }
+    if not line.needs_painting { continue }
     paint_row(line.shown, line.wanted, row, edit @pen, edit out)
     line.shown.repaint(line.wanted, 0, @width)
-    (line.shown_digest, line.is_changed) = (line.wanted_digest, false)
+    (line.shown_digest, line.needs_painting) = (line.wanted_digest, false)
   }
 }
 
@@ -172,33 +165,39 @@ fn Painter.start_afresh(edit self, frame: Screen, edit out: Text) {
   claim frame.has_size(@width, @lines.size)
 
   @pen.reset(edit out)
-  @forget_cells()  // The new rows can then have the old ones' memory.
+  @lines.clear()  // The new rows can then have the old ones' memory.
   blank = Row.new(frame.width)
   digest = blank.digest()
-  line = Line { wanted: blank, wanted_digest: digest, shown: blank, shown_digest: digest }
+  line = Line {
+    given: blank,
+    wanted: blank,
+    wanted_digest: digest,
+    shown: blank,
+    shown_digest: digest,
+  }
 
   @width = frame.width
-  (@given, @lines) = (List.filled(frame.height, blank), List.filled(frame.height, line))
+  @lines = List.filled(frame.height, line)
 }
 
 fn Painter.receive(edit self, frame: Screen) {
   require frame.has_size(@width, @lines.size)
   claim frame.has_size(@width, @lines.size)
-  claim every row in 0..@given.size { are_same(@given[row], row_of(frame, row)) }
+  claim every row in 0..@lines.size { are_same(@lines[row].given, frame.stored_row(row)) }
 
   for row in 0..frame.height {
-    source = row_of(frame, row)
-    if next_changed_range(@given[row], source, 0) is none { continue }
-    @given[row].repaint(source, 0, @width)
-    @lines[row].want(source, @colors)
+    source = frame.stored_row(row)
+    if next_changed_range(@lines[row].given, source, 0) is none { continue }
+    @lines[row].receive(source, @colors)
   }
 }
 
-fn Line.want(edit self, source: Row, colors: Colors) {
+fn Line.receive(edit self, source: Row, colors: Colors) {
   proved require @has_width(source.cells.size)
-  claim @has_width(source.cells.size)
+  claim @has_width(source.cells.size) and are_same(@given, source)
 
-  @is_changed = true
+  @needs_painting = true
+  @given.repaint(source, 0, source.cells.size)
   @wanted.repaint(source, 0, source.cells.size)
   @wanted.end_line()
   if colors != :full { recolor(edit @wanted, colors) }

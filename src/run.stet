@@ -87,9 +87,6 @@ pub fn whole_row(source: Row, row: Size) -> Run {
   Run { row, start: 0, end: source.cells.size, source }
 }
 
-// Returns the whole row that a run is in.
-pub fn source_of(run: Run) -> read Row { run.source }
-
 pub fn apply(run: Run, edit target: Row) {
   require target.cells.size == run.source.cells.size
   claim target.cells.size == old target.cells.size

@@ -39,14 +39,14 @@ fn Painter.scroll_together(edit self, bands: [Band], edit out: Text) {
       offset = if band.is_going_up() { step } else { band.height - 1 - step }
       @lines.edit_two(band.from + offset, band.to + offset, (from, to) => {
         swap(edit from.shown, edit to.shown)
-        to.is_changed = true  // Equal digests don't prove that the row is now right.
+        to.needs_painting = true  // Equal digests don't prove that the row is now right.
       })
     }
   }
 
   for row in opened {
     @lines[row].shown.clear(0)
-    @lines[row].is_changed = true
+    @lines[row].needs_painting = true
   }
 }
 
@@ -80,7 +80,7 @@ fn saves_bytes(bands: [Band], opened: [Size], lines: [Line]) -> Bool {
 }
 
 simd fn Line.cost_in_place(self) -> Size {
-  if @shown_digest == @wanted_digest { return 0 }
+  if not @looks_different() { return 0 }
   end = start_of_default_spaces(@wanted)
   move_cost
     + if @wanted.can_compare_words(@shown) {
