@@ -69,17 +69,23 @@ pub fn Cell.kind(self) -> Kind {
 
 pub fn Cell.is_cluster(self) -> Bool { (u64(self) & cluster_tag) != 0 }
 
-pub fn Cell.is_wide(self) -> Bool { (u64(self) & kind_field) == Kind.wide.bits }
+pub fn Cell.is_space(self) -> Bool { @code() == ' ' and not @is_cluster() and @kind() != :tail }
 
-// Whether the cell has this style, and is a tail or one narrow code point.
+// The next two are asked of each cell that's painted, so for speed each tests several fields with
+// one mask. Their claims say the same thing field by field.
 pub fn Cell.is_plain_in(self, style: StyleBits) -> Bool {
+  claim result == (@style_bits() == style and not @is_cluster() and @kind() is :narrow | :tail)
+
+  // A tail's bit is all that tells it from a narrow cell.
   (u64(self) & ~(code_field | Kind.tail.bits)) == style << style_shift
 }
 
-pub fn Cell.is_space(self) -> Bool { @code() == ' ' and not @is_cluster() and @kind() != :tail }
+// An ASCII cell's character is the word's lowest byte.
+pub fn Cell.is_ascii(self) -> Bool {
+  claim result == (@code() < 0x80 and not @is_cluster() and @kind() == :narrow)
 
-// Whether the cell is a narrow ASCII character, which is then the word's lowest byte.
-pub fn Cell.is_ascii(self) -> Bool { (u64(self) & 0xff_ff80) == 0 }
+  (u64(self) & (kind_field | cluster_tag | (code_field & ~0x7f))) == 0
+}
 
 pub fn Cell.style_bits(self) -> StyleBits { u64(self) >> style_shift }
 

@@ -79,6 +79,9 @@ fn saves_bytes(bands: [Band], opened: [Size], lines: [Line]) -> Bool {
   scrolled < in_place
 }
 
+// Both branches give the same count, and the first is there for speed. Comparing words takes vector
+// instructions, and without it a paint that scrolls a screen of ASCII takes 60% longer. The second
+// is for rows whose clusters have to be compared by their text.
 simd fn Line.cost_in_place(self) -> Size {
   if not @looks_different() { return 0 }
   end = start_of_default_spaces(@wanted)
