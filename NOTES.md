@@ -22,37 +22,24 @@ None.
 16. A terminal that draws a double-width emoji or symbol too narrow, or a cluster one code point at a time, still shows every other cell of my frame.
 
 ## Other rules
+README.md has the rules for `forget`, colors, titles, a terminal's widths and scrolling, and the known limits.
+
 - Widths are those of Stet's `unicode.display_width`. Characters of ambiguous width take one column.
 - Lines wrap between characters, and not between words.
 - A line feed goes to the start of the next row, and a carriage return to the start of this one. A tab moves to the next multiple of eight columns, or to the edge, and erases nothing. At the edge it does nothing, so a resize shows no space there.
-- Any other control character is shown as U+FFFD. So are the line and paragraph separators, and U+10FE80 to U+10FEFF, which stand for bad bytes in Stet's file names.
-- An invisible character that's no part of a cluster, such as a zero-width space or a direction mark, is left out.
+- Any other control character is shown as U+FFFD. So are the line and paragraph separators, and U+10FE80 to U+10FEFF, which stand for bad bytes in Stet's file names. A title has all of these replaced too.
+- An invisible character that's no part of a cluster, such as a zero-width space or a direction mark, is left out of a screen. A title only loses its direction marks, and every other character in it that isn't replaced is sent as given.
 - Clusters aren't joined across two writes. An accent with no letter before it takes a cell, on a no-break space.
-- A part of an emoji, such as a lone skin tone or flag letter, or a picture that ends in a joiner, reads back with a zero-width space, on the side where a terminal would join it to another cell.
-- A cell that ends in a prefix letter, such as U+0D4E, reads back with a zero-width space after it, even where that parts a split syllable.
+- A cell that a terminal would join to its neighbor reads back with a zero-width space on that side. That's a part of an emoji, such as a lone skin tone or flag letter, or a picture that ends in a joiner. It's also a cell that ends in a prefix letter, such as U+0D4E, even where that parts a split syllable.
 - A cluster of more than two columns, as some Indic syllables are, is split before each character that has a width, but never inside a flag or another emoji. An emoji joins at most four pictures.
-- Overwriting or erasing half of a double-width character turns the other half into a space, in the style that it had.
+- Overwriting or erasing half of a double-width character turns the other half into a space, in the style that it had. Where the screen's edge cuts one in a pane, the half that's on the screen is a space in the text's style.
 - The cell that `write` skips before a double-width character is blanked, and isn't text to a resize. `write_in` leaves such a cell as it was.
 - `write_in` lays text out in its whole rectangle, with tabs counted from that rectangle's left edge. It returns what doesn't fit the rectangle, even if none of that is on the screen. A rectangle may be as large or as far away as its numbers allow, and the time taken depends on the text alone. An empty one takes no text.
-- Where the screen's edge cuts a double-width character in a pane, the cell that's on the screen becomes a space in the text's style.
 - Spaces at the end of a line aren't text to a resize, unless they come before the cursor. They keep their styles as far as they fit, and never take a new row. New cells have the default style.
-- When a resize's rows don't all fit, the blank rows below all the text give way first: those below the cursor's row, and then those above it, lowest first and only as many as needed. They aren't counted as dropped, and their going never joins two lines. The cursor keeps its own row and its column. A row of spaces is blank whatever its styles, but blank space that has text after it counts as text.
+- When a resize's rows don't all fit, the blank rows below all the text give way first: those below the cursor's row, and then those above it, lowest first and only as many as needed. Their going never joins two lines. The cursor keeps its own row and its column. A row of spaces is blank whatever its styles, but blank space that has text after it counts as text.
 - A wrapped line is broken where a line feed is written, where a row's last cell is erased, above a row that's wholly erased, and where scrolling parts two rows. `write_in` neither joins nor breaks lines.
 - A row whose only change is whether it wraps reports its last character as a run. So does one whose last cell changes between a skipped cell and a space.
 - A cursor that has moved makes no run, but `apply` moves it.
-- A painter only appends to my buffer, and never changes my frame.
-- The first paint assumes nothing about the terminal's contents, style, cursor or scroll region. Nor does one whose frame has another size than the last one painted, or one after `forget`.
-- A painter can't see a window that shrank and grew back, so I call `forget` whenever the terminal is resized.
-- `forget` leaves the terminal's other modes, such as its character set and insert mode, for me to reset.
-- In tmux, a joiner that ends a cell can take a character from another cell, as in Sinhala. That's a known limit of rule 11.
-- Other paints send what changed, and may print a few unchanged cells where that's shorter than moving past them. A change that the terminal can't show sends nothing: whether a row wraps, or a color that my setting maps to the same one.
+- A paint may print a few unchanged cells where that's shorter than moving past them. A change that the terminal can't show sends nothing: whether a row wraps, or a color that my setting maps to the same one.
 - The default spaces that end a row are erased, and not printed, however few they are. Spaces count as default if my color setting makes them so. The exception is those that a cluster's code points could cover.
-- After a cluster is printed, the cells that its code points would cover one by one are printed again, even if they haven't changed. A terminal that draws it that way then loses those that don't fit its own cells, such as a skin tone.
-- After a cell with more than one code point, or a double-width symbol as README.md defines it, the cursor is placed outright before anything more is printed or erased. If it's double-width, its two cells are first printed as spaces in its style. So a cluster shows whole whatever it's painted over. Wrapping is off while a cluster is printed whose code points wouldn't fit the row one by one.
-- A band of whole rows that has moved is scrolled, and so is each of several that don't overlap, within the limits that README.md gives. A paint takes time roughly in proportion to the frame's cells.
-- The cursor is hidden while cells are painted or scrolled, but not just to move it. A paint leaves the default style, no scroll region, and the cursor at the frame's, or on the last column if the frame's is past that. It's then visible, unless I ask that paint to leave it hidden.
-- In full color an RGB color is sent as its `rgb24`. In 256 colors it's the nearest to that of xterm's entries 16 to 255, by the sum of squared differences, and the lowest on a tie. Both keep an indexed color. With no colors, every color is the default. All three send the eight styles.
-- A title comes first in a paint's output, and the rest is what it would have been with no title. A painter that was never given one sends none, and an empty one is sent like any other.
-- Only the latest title counts, and it isn't sent if it would send the same bytes as the last one did. It's sent again after `forget`, but not for a change in the frame's size.
-- A title takes no cells, is never cut, and is the same in all three color settings.
-- In a title, each control character is sent as U+FFFD, even a tab or a line end. So are the line and paragraph separators, and U+10FE80 to U+10FEFF. A direction mark is left out. Every other character is sent as given, even an invisible one.
+- The cursor is hidden while cells are painted or scrolled, but not just to move it. If the frame's cursor is past the last column, the terminal's is left on that column.
