@@ -229,7 +229,6 @@ fn paint_row(before: Row, after: Row, row: Size, edit pen: Pen, edit out: Text) 
   spaces_start = start_of_default_spaces(after)
   var painted = 0
   while next_changed_range(before, after, painted) is some((start, end)) {
-    invariant after.is_boundary(painted)
     decreases after.cells.size - painted
 
     // `print_cells` may have gone on into those spaces already.

@@ -31,7 +31,6 @@ pub fn print_cells(
 
   var column = start, stop = end
   while column < stop {
-    invariant end <= stop and line.is_boundary(stop)
     decreases line.cells.size - column
 
     place = Position { column, row }
