@@ -53,7 +53,7 @@ pub simd fn next_changed_range(before: Row, after: Row, column: Size) -> (Size, 
     decreases width - end
 
     end += count_certainly_different(after.cells[end..], before.cells[end..])
-    if end == width or end < limit and after.has_same_cell(before, end) and after.is_boundary(end) {
+    if end == width or end < limit and after.is_boundary(end) and after.has_same_cell(before, end) {
       break
     }
 
